@@ -1,0 +1,167 @@
+// A tree of every cut that could be made from one kind of carcass, with the meat that each uses.
+import unicode
+
+// Cuts and portions are numbered in the order in which they were added.
+internal type CutId = Size
+internal type PortionId = Size
+
+internal const carcass_id: CutId = 0
+
+internal data Cut {
+  name: Text,
+  parent: CutId?,
+  // A section lists no meat of its own, so its `meat` is all that the cuts below it use.
+  is_section: Bool,
+  meat: Set<PortionId>,
+}
+
+pub type Tree {
+  internal readonly cuts: List<Cut>,
+  // The smallest pieces of meat that a cut can use. An undivided muscle is one portion.
+  internal readonly portions: List<Text> = [],
+  // Both maps are keyed by `unicode.name_key`.
+  cut_ids: Map<Text, CutId>,
+  meat_by_name: Map<Text, List<PortionId>> = Map(),
+}
+  // The carcass is the only root, and no cut is its own ancestor.
+  claim @cuts.size > 0
+  claim every id, cut in @cuts {
+    if cut.parent is some(parent) { parent < id } else { id == carcass_id }
+  }
+
+pub type TreeError =
+  | bad_name(Text)
+  | bad_meat_name(Text)
+  | duplicate_cut(Text)
+  | duplicate_meat(Text)
+  | unknown_parent(Text)
+  | unknown_meat(Text)
+  | no_meat(cut: Text)
+  | outside_parent(cut: Text, meat: Text, parent: Text)
+
+pub TreeError is Shown {
+  fn text(self) -> Text {
+    match self {
+      :bad_name(name) => "the name \"{name}\" is blank or has a control character"
+      :bad_meat_name(name) => "the muscle or portion \"{name}\" has a slash, a comma or a colon"
+      :duplicate_cut(name) => "there is already a cut called \"{name}\""
+      :duplicate_meat(name) => "there is already a muscle or portion called \"{name}\""
+      :unknown_parent(name) => "there is no cut called \"{name}\""
+      :unknown_meat(name) => "there is no muscle or portion called \"{name}\""
+      :no_meat(cut) => "\"{cut}\" uses no meat"
+      :outside_parent(cut, meat, parent) => "\"{cut}\" uses {meat}, which isn't in \"{parent}\""
+    }
+  }
+}
+
+pub fn Tree.new(carcass: Str) -> Tree fails TreeError {
+  check_name(carcass)
+  Tree {
+    cuts: [Cut { name: carcass, parent: none, is_section: false, meat: Set() }],
+    cut_ids: Map.of_pairs([(unicode.name_key(carcass), carcass_id)]),
+  }
+}
+
+// Adds a muscle to the carcass. A cut can then use all of it, as "tenderloin", or one of its
+// portions, as "tenderloin/head". Meat has to be declared, or a misspelling would hide a clash.
+pub fn Tree.add_muscle(edit self, name: Str, portions: [Str] = []) fails TreeError {
+  claim if fails { identical(self, old self) }
+
+  check_meat_name(name)
+  if @meat_by_name.has(meat_key(name)) { fail :duplicate_meat(name) }
+  var seen = Set<Text>()
+  for portion in portions {
+    check_meat_name(portion)
+    if not seen.add(meat_key(portion)) { fail :duplicate_meat("{name}/{portion}") }
+  }
+
+  labels: List<Text> = if portions.is_empty() { [name] } else { portions.map(p => "{name}/{p}") }
+  var ids = List<PortionId>()
+  for label in labels {
+    ids.push(@portions.size)
+    @meat_by_name[meat_key(label)] = [@portions.size]
+    @portions.push(label)
+  }
+
+  @cuts[carcass_id].meat.extend(ids)
+  @meat_by_name[meat_key(name)] = ids
+}
+
+// Adds a cut that uses the named muscles and portions, which have to be in the cuts above it.
+// It's an alternative to any cut on another branch that uses some of the same meat.
+pub fn Tree.add_cut(edit self, name: Str, parent: Str, meat: [Str]) fails TreeError {
+  claim if fails { identical(self, old self) }
+
+  parent_id = @place_for(name, parent)
+  if meat.is_empty() { fail :no_meat(name) }
+  var portions = Set<PortionId>()
+  for wanted in meat {
+    portions.extend(@meat_by_name.get(meat_key(wanted)) else fail :unknown_meat(wanted))
+  }
+
+  above = @lineage(parent_id)
+  for id in above {
+    source = @cuts[id]
+    if not source.is_section and portions.difference(source.meat).keys().first() is some(stray) {
+      fail :outside_parent(name, @portions[stray], source.name)
+    }
+  }
+
+  for id in above {
+    if @cuts[id].is_section { @cuts[id].meat.add_all(portions) }
+  }
+
+  @push(Cut { name, parent: parent_id, is_section: false, meat: portions })
+}
+
+// Adds a cut whose edges depend on the plan, such as a loin that may or may not take the head of
+// the tenderloin from the leg. Broken down, it claims only what its chosen cuts do. Left whole, it
+// claims all the meat of every cut below it.
+pub fn Tree.add_section(edit self, name: Str, parent: Str) fails TreeError {
+  claim if fails { identical(self, old self) }
+
+  parent_id = @place_for(name, parent)
+  @push(Cut { name, parent: parent_id, is_section: true, meat: Set() })
+}
+
+internal fn Tree.find(self, name: Str) -> CutId? { @cut_ids.get(unicode.name_key(name)) }
+
+// Returns the cut, its parent, and so on up to the carcass.
+internal fn Tree.lineage(self, cut: CutId) -> List<CutId> {
+  var line: List<CutId> = [cut], at = cut
+  while @cuts[at].parent is some(parent) {
+    line.push(parent)
+    at = parent
+  }
+
+  line
+}
+
+// Checks that a new cut may have this name, and returns its parent.
+fn Tree.place_for(self, name: Str, parent: Str) -> CutId fails TreeError {
+  check_name(name)
+  if @find(name) is not none { fail :duplicate_cut(name) }
+  @find(parent) else fail :unknown_parent(parent)
+}
+
+fn Tree.push(edit self, take cut: Cut) {
+  require cut.parent is some(parent) and parent < @cuts.size
+
+  @cut_ids[unicode.name_key(cut.name)] = @cuts.size
+  @cuts.push(cut)
+}
+
+fn check_name(name: Str) fails TreeError {
+  if unicode.trim(name).is_empty() or name.char_list().any(c => c.is_unsafe_to_print()) {
+    fail :bad_name(name)
+  }
+}
+
+fn check_meat_name(name: Str) fails TreeError {
+  check_name(name)
+  if name.has('/') or name.has(',') or name.has(':') { fail :bad_meat_name(name) }
+}
+
+fn meat_key(name: Str) -> Text {
+  name.split('/').map(word => unicode.name_key(word)).join("/")
+}
