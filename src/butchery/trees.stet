@@ -126,14 +126,32 @@ pub fn Tree.add_section(edit self, name: Str, parent: Str) fails TreeError {
 
 internal fn Tree.find(self, name: Str) -> CutId? { @cut_ids.get(unicode.name_key(name)) }
 
+// Whether `cut` is `source`, or is cut from it in any number of steps.
+internal spec fn Tree.comes_from(self, cut: CutId, source: CutId) -> Bool {
+  decreases cut
+  claim if result { source <= cut }
+
+  if cut == source { return true }
+  @cuts.get(cut)?.parent is some(parent) and parent < cut and @comes_from(parent, source)
+}
+
 // Returns the cut, its parent, and so on up to the carcass.
-internal fn Tree.lineage(self, cut: CutId) -> List<CutId> {
-  var line: List<CutId> = [cut], at = cut
+internal fn Tree.lineage(self, cut: CutId) -> Set<CutId> {
+  require cut < @cuts.size
+  claim every source: CutId { result.has(source) == @comes_from(cut, source) }
+
+  var line = Set<CutId>(), at = cut
   while @cuts[at].parent is some(parent) {
-    line.push(parent)
+    invariant at < @cuts.size
+    invariant every source: CutId {
+      @comes_from(cut, source) == (line.has(source) or @comes_from(at, source))
+    }
+
+    line.add(at)
     at = parent
   }
 
+  line.add(at)
   line
 }
 

@@ -1,0 +1,217 @@
+// A plan is a choice of cuts from a tree that can all be made from one carcass.
+import ./trees { CutId, PortionId, Tree, carcass_id }
+
+pub type Plan { internal readonly tree: Tree, internal readonly made: Set<CutId> }
+  // However far apart two cuts are, they share no meat unless one is cut from the other.
+  claim every a: CutId, b: CutId, portion: PortionId { not is_clash(@tree, @made, a, b, portion) }
+
+// Two cuts, in the tree's order, and one muscle or portion that both claim.
+pub data Clash { first: Text, second: Text, meat: Text }
+
+pub Clash is Shown {
+  fn text(self) -> Text { "\"{@first}\" and \"{@second}\" both claim {@meat}" }
+}
+
+pub type PlanError =
+  | unknown_cut(Text)
+  | empty_section(Text)
+  | clashes(List<Clash>)  // There's one for each portion that's claimed more than once.
+
+pub PlanError is Shown {
+  fn text(self) -> Text {
+    match self {
+      :unknown_cut(name) => "there is no cut called \"{name}\""
+      :empty_section(name) => "\"{name}\" uses no meat, and nor does any cut below it"
+      :clashes(clashes) => "the plan is refused:" + clashes.map(clash => "\n  {clash}").join("")
+    }
+  }
+}
+
+// Plans to make the named cuts, and so also every cut that they come from.
+pub fn Plan.new(take tree: Tree, chosen: [Str]) -> Plan fails PlanError {
+  var ids: List<CutId> = [carcass_id]
+  for name in chosen {
+    id = tree.find(name) else fail :unknown_cut(name)
+
+    // This is most likely a cut whose meat was left out, which could never clash.
+    if tree.cuts[id].meat.is_empty() { fail :empty_section(tree.cuts[id].name) }
+    ids.push(id)
+  }
+
+  made = with_sources(tree, ids)
+  Plan.of(tree, made)
+}
+
+fn Plan.of(take tree: Tree, take made: Set<CutId>) -> Plan fails PlanError {
+  claim if succeeds { identical(result.tree, old tree) and result.made == old made }
+  claim if fails {
+    any a: CutId, b: CutId, portion: PortionId { is_clash(old tree, old made, a, b, portion) }
+  }
+
+  clashes = find_clashes(tree, made)
+  if not clashes.is_empty() { fail :clashes(clashes) }
+  Plan { tree, made }
+}
+
+// Returns the muscles and portions that end up in no finished cut.
+pub fn Plan.unused_meat(self) -> List<Text> {
+  var used = Set<PortionId>()
+  for id in @made.difference(broken_down(@tree, @made)) { used.add_all(@tree.cuts[id].meat) }
+
+  var unused = List<Text>()
+  for portion, name in @tree.portions {
+    if not used.has(portion) { unused.push(name) }
+  }
+
+  unused
+}
+
+spec fn is_broken_down(tree: Tree, made: Set<CutId>, id: CutId) -> Bool {
+  any child in made { tree.cuts.get(child)?.parent == id }
+}
+
+spec fn claims(tree: Tree, made: Set<CutId>, id: CutId, portion: PortionId) -> Bool {
+  cut = tree.cuts.get(id) else return false
+  made.has(id) and cut.meat.has(portion) and not (cut.is_section and is_broken_down(tree, made, id))
+}
+
+spec fn is_clash(tree: Tree, made: Set<CutId>, a: CutId, b: CutId, portion: PortionId) -> Bool {
+  claims(tree, made, a, portion)
+    and claims(tree, made, b, portion)
+    and not tree.comes_from(a, b)
+    and not tree.comes_from(b, a)
+}
+
+fn with_sources(tree: Tree, ids: [CutId]) -> Set<CutId> {
+  claim every source: CutId {
+    result.has(source) == any id in ids { tree.comes_from(id, source) }
+  }
+
+  var made = Set<CutId>()
+  for id in ids { made.add_all(tree.lineage(id)) }
+  made
+}
+
+fn broken_down(tree: Tree, made: Set<CutId>) -> Set<CutId> {
+  claim every id: CutId { result.has(id) == is_broken_down(tree, made, id) }
+
+  var parents = Set<CutId>()
+  for id in made {
+    if tree.cuts[id].parent is some(parent) { parents.add(parent) }
+  }
+
+  parents
+}
+
+fn find_clashes(tree: Tree, made: Set<CutId>) -> List<Clash> {
+  // No clash is missed.
+  claim if result.is_empty() {
+    every a: CutId, b: CutId, portion: PortionId { not is_clash(tree, made, a, b, portion) }
+  }
+
+  // None is made up, or blamed on the wrong cut or meat.
+  claim every clash in result { is_real(tree, made, clash) }
+
+  var clashes = List<Clash>()
+  by_portion = claimants(tree, made)
+  for portion, cuts in by_portion {
+    invariant every clash in clashes { is_real(tree, made, clash) }
+    invariant if clashes.is_empty() {
+      every a: CutId, b: CutId, done: PortionId {
+        if done < portion { not is_clash(tree, made, a, b, done) }
+      }
+    }
+
+    (a, b) = find_rivals(tree, cuts.keys()) else continue
+    prove is_clash(tree, made, a, b, portion)
+    clashes.push(Clash {
+      first: tree.cuts[a].name,
+      second: tree.cuts[b].name,
+      meat: tree.portions[portion],
+    })
+  }
+
+  clashes
+}
+
+spec fn is_real(tree: Tree, made: Set<CutId>, clash: Clash) -> Bool {
+  any a: CutId, b: CutId, portion: PortionId {
+    is_clash(tree, made, a, b, portion)
+      and tree.cuts.get(a)?.name == clash.first
+      and tree.cuts.get(b)?.name == clash.second
+      and tree.portions.get(portion) == clash.meat
+  }
+}
+
+// Returns the cuts that claim each portion.
+fn claimants(tree: Tree, made: Set<CutId>) -> List<Set<CutId>> {
+  claim every id: CutId, portion: PortionId {
+    is_listed(result, id, portion) == claims(tree, made, id, portion)
+  }
+
+  parents = broken_down(tree, made)
+  var found = List.filled(tree.portions.size, Set<CutId>())
+  for id, cut in tree.cuts {
+    invariant every other: CutId, portion: PortionId {
+      is_listed(found, other, portion) == (other < id and claims(tree, made, other, portion))
+    }
+
+    if made.has(id) and not (cut.is_section and parents.has(id)) {
+      list_under(edit found, id, cut.meat)
+    }
+  }
+
+  found
+}
+
+spec fn is_listed(by_portion: [Set<CutId>], id: CutId, portion: PortionId) -> Bool {
+  portion < by_portion.size and by_portion[portion].has(id)
+}
+
+fn list_under(edit by_portion: List<Set<CutId>>, id: CutId, meat: Set<PortionId>) {
+  claim every other: CutId, portion: PortionId {
+    is_listed(by_portion, other, portion)
+      == (is_listed(old by_portion, other, portion) or (other == id and meat.has(portion)))
+  }
+
+  for next in meat {
+    invariant every other: CutId, portion: PortionId {
+      is_listed(by_portion, other, portion)
+        == (is_listed(old by_portion, other, portion)
+          or (other == id and meat.has(portion) and not _rest.has(portion)))
+    }
+
+    by_portion[next].add(id)
+  }
+}
+
+// Finds two of the cuts that are on different branches. A cut is numbered after its parent, so by
+// preferring high numbers this names the cuts that the user chose, and not their primals.
+fn find_rivals(tree: Tree, cuts: [CutId]) -> (CutId, CutId)? {
+  claim if result is some((a, b)) {
+    cuts.has(a) and cuts.has(b) and not tree.comes_from(a, b) and not tree.comes_from(b, a)
+  } else {
+    every a in cuts, b in cuts { tree.comes_from(a, b) or tree.comes_from(b, a) }
+  }
+
+  last = try cuts.max()
+  sources = tree.lineage(last)
+  if cuts.filter(cut => not sources.has(cut)).max() is some(rival) { return (rival, last) }
+
+  prove every a in cuts, b in cuts { tree.comes_from(a, b) or tree.comes_from(b, a) } by {
+    sources_are_in_line(tree, last, a, b)
+  }
+
+  none
+}
+
+// Of any two cuts that a third comes from, one comes from the other.
+proof fn sources_are_in_line(tree: Tree, cut: CutId, a: CutId, b: CutId) {
+  decreases cut
+  require tree.comes_from(cut, a), tree.comes_from(cut, b)
+  claim tree.comes_from(a, b) or tree.comes_from(b, a)
+
+  if cut != a and cut != b and tree.cuts.get(cut)?.parent is some(parent) {
+    sources_are_in_line(tree, parent, a, b)
+  }
+}
