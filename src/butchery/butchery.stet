@@ -4,6 +4,7 @@ pub module
 
 import ./plans
 import ./trees
+import ./weights
 
 pub type Tree = trees.Tree
 pub type TreeError = trees.TreeError
@@ -11,3 +12,9 @@ pub type TreeError = trees.TreeError
 pub type Plan = plans.Plan
 pub type PlanError = plans.PlanError
 pub type Clash = plans.Clash
+
+pub type Amount = weights.Amount
+pub type Weight = weights.Weight
+pub type Percent = weights.Percent
+pub type Share = weights.Share
+pub type Tolerance = weights.Tolerance
