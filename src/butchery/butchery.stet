@@ -2,6 +2,7 @@
 
 pub module
 
+import ./pieces
 import ./plans
 import ./trees
 import ./weights
@@ -18,3 +19,7 @@ pub type Weight = weights.Weight
 pub type Percent = weights.Percent
 pub type Share = weights.Share
 pub type Tolerance = weights.Tolerance
+
+pub type Balance = pieces.Balance
+pub type Parts = pieces.Parts
+pub type Verdict = pieces.Verdict

@@ -1,4 +1,6 @@
+import ./pieces { Piece }
 import ./trees { Tree }
+import ./weights { Weight }
 
 // The tenderloin's head can leave with the loin or with the leg, so cuts far apart can clash.
 pub fn pork() -> Tree {
@@ -20,4 +22,24 @@ pub fn pork() -> Tree {
   tree.add_cut("Chump chops", "Chump", ["rump", "tenderloin/head"])
   tree.add_cut("Rump steaks", "Chump", ["rump"])
   tree
+}
+
+// A loin that balances at 10 with a rack of 4 and steaks of 5.
+pub fn loin(weight: Weight?, rack: Weight?, steaks: Weight?) -> Piece {
+  children: List<Piece> = [
+    Piece { name: "Rack", weight: rack },
+    Piece { name: "Steaks", weight: steaks },
+  ]
+  Piece { name: "Loin", weight, trim: 0.75, moisture: 0.25, children }
+}
+
+// A side that balances at 20 with a loin of 10.
+pub fn side(weight: Weight?, take its_loin: Piece) -> Piece {
+  Piece {
+    name: "Side",
+    weight,
+    trim: 1.5,
+    moisture: 0.5,
+    children: [its_loin, Piece { name: "Leg", weight: 8 }],
+  }
 }

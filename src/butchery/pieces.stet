@@ -1,0 +1,111 @@
+// Checks a parent's weight against what came out of it.
+import ./weights { Amount, Tolerance, Weight }
+
+// A cut that was really made, with what was recorded for it and the pieces that it was cut into.
+internal data Piece {
+  name: Text,
+  weight: Weight? = none,
+  trim: Weight = 0,
+  moisture: Weight = 0,
+  children: List<Piece> = [],
+}
+
+// What's known to have come out of a parent. A child that was broken down without being weighed is
+// replaced by its own cuts, trim and moisture.
+pub data Parts {
+  cuts: Amount,
+  trim: Amount,
+  moisture: Amount,
+  is_complete: Bool,  // This is false if one of those cuts has no weight yet.
+}
+
+pub type Verdict =
+  | balanced
+  | waiting  // The gap may be the cuts that haven't been weighed.
+  | unexplained
+
+pub data Balance {
+  weight: Weight,
+  parts: Parts,
+  gap: Amount,  // This is negative if the parts weigh more than their parent.
+  verdict: Verdict,
+}
+
+// The thousandths that were recorded for what came out of a piece.
+internal spec fn output(piece: Piece) -> Int {
+  piece.trim.units
+    + piece.moisture.units
+    + piece.children.sum(child => if child.weight is some(weight) {
+      weight.units
+    } else {
+      output(child)
+    })
+}
+
+// Whether everything that came out of a piece was weighed, either whole or after further cutting.
+internal spec fn is_output_weighed(piece: Piece) -> Bool {
+  piece.children.size > 0
+    and every child in piece.children { child.weight is not none or is_output_weighed(child) }
+}
+
+// Returns none for a finished cut, or a parent that wasn't weighed.
+internal fn Piece.balance(self, tolerance: Tolerance) -> Balance? {
+  claim (result is none) == (@weight is none or @children.is_empty())
+  claim if result is some(balance) {
+    @weight == balance.weight and balance.gap.units == balance.weight.units - output(self)
+  }
+
+  // It balances exactly when everything is weighed, and the gap is within the tolerance.
+  claim if result is some(balance) {
+    (balance.verdict is :balanced)
+      == (is_output_weighed(self) and tolerance.covers(balance.gap.units, balance.weight))
+  }
+
+  // Any larger gap is flagged, unless a cut that's still to be weighed could fill it.
+  claim if result is some(balance) {
+    (balance.verdict is :unexplained)
+      == (not tolerance.covers(balance.gap.units, balance.weight)
+        and (is_output_weighed(self) or balance.gap < 0))
+  }
+
+  weight = try @weight
+  if @children.is_empty() { return none }
+
+  parts = @parts()
+  gap = weight - parts.cuts - parts.trim - parts.moisture
+  verdict: Verdict = if not tolerance.allows(gap, weight) and (parts.is_complete or gap < 0) {
+    :unexplained
+  } else if parts.is_complete {
+    :balanced
+  } else {
+    :waiting
+  }
+
+  Balance { weight, parts, gap, verdict }
+}
+
+fn Piece.parts(self) -> Parts {
+  claim result.cuts.units + result.trim.units + result.moisture.units == output(self)
+  claim result.is_complete == is_output_weighed(self)
+
+  var parts = Parts {
+    cuts: 0,
+    trim: @trim,
+    moisture: @moisture,
+    is_complete: not @children.is_empty(),
+  }
+
+  for child in @children {
+    if child.weight is some(weight) {
+      parts.cuts += weight
+    } else {
+      inner = child.parts()
+      parts.cuts += inner.cuts
+      parts.trim += inner.trim
+      parts.moisture += inner.moisture
+      parts.is_complete = parts.is_complete and inner.is_complete
+    }
+  }
+
+  parts
+}
