@@ -4,6 +4,7 @@ pub module
 
 import ./pieces
 import ./plans
+import ./totals
 import ./trees
 import ./weights
 
@@ -23,3 +24,4 @@ pub type Tolerance = weights.Tolerance
 pub type Balance = pieces.Balance
 pub type Parts = pieces.Parts
 pub type Verdict = pieces.Verdict
+pub type Totals = totals.Totals

@@ -2,13 +2,14 @@
 import ./weights { Amount, Tolerance, Weight }
 
 // A cut that was really made, with what was recorded for it and the pieces that it was cut into.
+// Only breaking a cut down gives trim or moisture. On a finished cut, they'd be counted twice.
 internal data Piece {
   name: Text,
   weight: Weight? = none,
   trim: Weight = 0,
   moisture: Weight = 0,
   children: List<Piece> = [],
-}
+} where children.size > 0 or (trim == 0 and moisture == 0)
 
 // What's known to have come out of a parent. A child that was broken down without being weighed is
 // replaced by its own cuts, trim and moisture.
@@ -33,13 +34,8 @@ pub data Balance {
 
 // The thousandths that were recorded for what came out of a piece.
 internal spec fn output(piece: Piece) -> Int {
-  piece.trim.units
-    + piece.moisture.units
-    + piece.children.sum(child => if child.weight is some(weight) {
-      weight.units
-    } else {
-      output(child)
-    })
+  cuts = piece.children.sum(child => child.weight?.units else output(child))
+  cuts + piece.trim.units + piece.moisture.units
 }
 
 // Whether everything that came out of a piece was weighed, either whole or after further cutting.
@@ -95,7 +91,12 @@ fn Piece.parts(self) -> Parts {
     is_complete: not @children.is_empty(),
   }
 
-  for child in @children {
+  for at, child in @children {
+    invariant parts.cuts.units + parts.trim.units + parts.moisture.units
+      == @trim.units
+        + @moisture.units
+        + @children[..at].sum(done => done.weight?.units else output(done))
+
     if child.weight is some(weight) {
       parts.cuts += weight
     } else {
