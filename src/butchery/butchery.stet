@@ -2,8 +2,10 @@
 
 pub module
 
+import ./carcasses
 import ./pieces
 import ./plans
+import ./reports
 import ./totals
 import ./trees
 import ./weights
@@ -25,3 +27,10 @@ pub type Balance = pieces.Balance
 pub type Parts = pieces.Parts
 pub type Verdict = pieces.Verdict
 pub type Totals = totals.Totals
+
+pub type Carcass = carcasses.Carcass
+pub type Measure = carcasses.Measure
+pub type RecordError = carcasses.RecordError
+
+pub type Report = reports.Report
+pub type Row = reports.Row
