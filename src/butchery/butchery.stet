@@ -3,6 +3,7 @@
 pub module
 
 import ./carcasses
+import ./files
 import ./pieces
 import ./plans
 import ./reports
@@ -34,3 +35,11 @@ pub type RecordError = carcasses.RecordError
 
 pub type Report = reports.Report
 pub type Row = reports.Row
+
+pub type FileError = files.FileError
+
+// Reads a cuts file, which lists the muscles, and then the carcass with its cuts indented below it.
+pub fn read_tree(text: Str) -> Tree fails FileError { files.read_tree(text) }
+
+// Reads a plan file, which names a cut on each line.
+pub fn read_plan(take tree: Tree, text: Str) -> Plan fails PlanError { files.read_plan(tree, text) }

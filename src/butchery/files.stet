@@ -1,0 +1,82 @@
+// Reads the text of cuts files and plan files.
+import unicode
+import ./plans { Plan, PlanError }
+import ./trees { Tree, TreeError }
+
+pub data FileError { line: Int, message: Text }
+
+pub FileError is Shown {
+  fn text(self) -> Text { "line {@line}: {@message}" }
+}
+
+data Line { number: Int, indent: Str, text: Str }
+
+fn Line.error(self, take message: Text) -> FileError { FileError { line: @number, message } }
+
+// Only a whole line can be a comment, since cuts have names such as "Rib #109".
+fn content_lines(text: Str) -> List<Line> {
+  var lines = List<Line>()
+  for at, line in text.lines() {
+    content = unicode.trim(line)
+    if content.is_empty() or content.starts_with("#") { continue }
+    (indent, _) = line.cut_text(content)
+    lines.push(Line { number: at + 1, indent, text: content })
+  }
+
+  lines
+}
+
+internal fn read_plan(take tree: Tree, text: Str) -> Plan fails PlanError {
+  Plan.new(tree, content_lines(text).map(line => line.text))
+}
+
+internal fn read_tree(text: Str) -> Tree fails FileError {
+  lines = content_lines(text)
+  top = lines.find_where(line => line.indent.is_empty() and line.text.starts_with("carcass "))
+    else fail FileError { line: 1, message: "the file has no \"carcass NAME\" line" }
+
+  carcass = unicode.trim(lines[top].text.trim_prefix("carcass "))
+  var tree = Tree.new(carcass) catch e { fail lines[top].error("{e}") }
+  for line in lines[..top] { add_muscle(edit tree, line) }
+  add_cuts(edit tree, carcass, lines[top + 1..])
+  tree
+}
+
+fn add_muscle(edit tree: Tree, line: Line) fails FileError {
+  entry = line.text.strip_prefix("muscle ")
+    else fail line.error("expected \"muscle NAME\" or \"carcass NAME\"")
+  (name, portions) = name_and_list(entry)
+  tree.add_muscle(name, portions) catch e { fail line.error("{e}") }
+}
+
+fn add_cuts(edit tree: Tree, carcass: Str, lines: [Line]) fails FileError {
+  // These are the latest cut and those that it comes from, each with its indent.
+  var open: List<(Str, Str)> = [("", carcass)]
+  for line in lines {
+    if line.indent.is_empty() { fail line.error("only indented cuts can follow the carcass") }
+    if open.find_where(((indent, _)) => indent == line.indent) is some(level) {
+      open.truncate(level)
+    }
+
+    // A guess at the parent could hide a clash, since a cut may share meat with its parent.
+    (parent_indent, parent) = open[open.size - 1]
+    if not line.indent.starts_with(parent_indent) {
+      fail line.error("the indent doesn't line up with the cuts above it")
+    }
+
+    (name, meat) = name_and_list(line.text)
+    add_cut(edit tree, name, parent, meat) catch e { fail line.error("{e}") }
+    open.push((line.indent, name))
+  }
+}
+
+fn add_cut(edit tree: Tree, name: Str, parent: Str, meat: [Str]) fails TreeError {
+  if meat.is_empty() { tree.add_section(name, parent) } else { tree.add_cut(name, parent, meat) }
+}
+
+// Splits "NAME" or "NAME: ITEM, ITEM".
+fn name_and_list(entry: Str) -> (Str, List<Str>) {
+  (name, rest) = entry.cut(':')
+  items = rest else return (unicode.trim(name), [])
+  (unicode.trim(name), items.split(',').list().map(item => unicode.trim(item)))
+}

@@ -1,0 +1,58 @@
+import ./samples { pork }
+
+const pork_file = """
+  # The same tree as the sample's.
+  muscle eye: rib end, center
+  muscle tenderloin : head,tail
+  muscle rump
+  muscle ham
+
+  carcass Side
+    Loin
+      Roast: eye
+      Rack: eye/rib end
+      Steaks: eye/center
+      Tenderloin: tenderloin
+    Leg
+      Ham: ham
+  # A comment doesn't end the leg.
+      Chump: rump, tenderloin/head
+          Chump chops: rump, tenderloin/head
+          Rump steaks: rump
+  """
+
+fn problem(text: Str) -> Text? {
+  _ = read_tree(text) catch e { return "{e}" }
+  none
+}
+
+test "a file gives the tree that the calls do, with tabs or from Windows too" {
+  text =
+    each("{pork_file}", pork_file.replace("  ", "\t"), "\u{feff}" + pork_file.replace("\n", "\r\n"))
+  expect read_tree(text) == pork()
+}
+
+test "a plan names a cut on each line, and a # inside a name isn't a comment" {
+  tree = read_tree("muscle a\nmuscle b\ncarcass C\n Rib #109: a\n Rib: b")
+  expect read_plan(tree, "# Rib\n\n  rib #109 \n").unused_meat() == ["b"]
+}
+
+test "a mistake is reported with its line" {
+  expect problem("") == `line 1: the file has no "carcass NAME" line`
+  expect problem("\nmussel a\ncarcass C") == `line 2: expected "muscle NAME" or "carcass NAME"`
+  expect problem("carcass C\nmuscle a") == "line 2: only indented cuts can follow the carcass"
+  expect problem("carcass C\n\n X: a") == `line 3: there is no muscle or portion called "a"`
+  expect problem("muscle a\nmuscle A\ncarcass C")
+    == `line 2: there is already a muscle or portion called "A"`
+}
+
+test "an unclear indent is refused" {
+  expect problem("carcass C\n    X\n{each("  ", "\t")}Y")
+    == "line 3: the indent doesn't line up with the cuts above it"
+}
+
+test "a damaged file is read or refused, without a panic" (position: u16, replacement: Char?) {
+  at = Int(position) % pork_file.size
+  rest = if replacement is some(c) { "{c}{pork_file[at + 1..]}" } else { "" }
+  _ = problem(pork_file[..at] + rest)
+}
