@@ -7,6 +7,7 @@ import ./files
 import ./pieces
 import ./plans
 import ./reports
+import ./sheets
 import ./totals
 import ./trees
 import ./weights
@@ -43,3 +44,8 @@ pub fn read_tree(text: Str) -> Tree fails FileError { files.read_tree(text) }
 
 // Reads a plan file, which names a cut on each line.
 pub fn read_plan(take tree: Tree, text: Str) -> Plan fails PlanError { files.read_plan(tree, text) }
+
+// Reads CSV that has the columns cut and weight, and perhaps trim and moisture.
+pub fn read_weights(take plan: Plan, text: Str) -> Carcass fails FileError {
+  sheets.read_weights(plan, text)
+}

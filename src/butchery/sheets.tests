@@ -1,0 +1,30 @@
+import ./samples { pork }
+
+fn read_sheet(text: Str) -> Carcass { read_weights(Plan.new(pork(), ["Roast", "Leg"]), text) }
+
+fn problem(text: Str) -> Text? {
+  _ = read_sheet(text) catch FileError(e) { return "{e}" }
+  none
+}
+
+test "columns are found by name, and a blank cell records nothing" {
+  carcass = read_sheet("\u{feff}Trim, Cut ,Weight\r\n0.5,\"Loin\",\r\n,,\r\n, roast , 4.25\r\n")
+  expect carcass.recorded("Loin", :trim) == 0.5 and carcass.recorded("Roast", :weight) == 4.25
+  expect carcass.recorded("Loin", each(:weight, :moisture)) is none
+}
+
+test "a cut outside the plan may have a row, but not a reading" {
+  expect problem("cut,weight\nSteaks,") is none
+  expect problem("cut,weight\nSteaks,1") == `line 2: "Steaks" isn't in the plan`
+}
+
+test "no reading is dropped or guessed at" {
+  expect problem(each("", "Side,20"))
+    == "line 1: expected a header, such as cut,weight,trim,moisture"
+  expect problem("cut,weight,moisure")
+    == `line 1: the column "moisure" isn't cut, weight, trim or moisture`
+  expect problem("cut,weight\nLeg,1\n\nleg,1") == `line 4: the weight of "leg" is given twice`
+  expect problem("cut,weight\nLeg,-1")
+    == `line 2: "-1" isn't a number from 0 to 100000000 with at most three decimal places`
+  expect read_sheet("cut,weight\nLeg,1,5") fails FileError { line: 2, .. }
+}
