@@ -1,0 +1,4 @@
+Loin roast
+Loin steaks
+Whole tenderloin
+Chump chops

@@ -1,0 +1,7 @@
+Shoulder
+Belly
+Rack
+Loin steaks
+Whole tenderloin
+Ham
+Rump roast
