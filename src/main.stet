@@ -1,21 +1,35 @@
 // The cutyield command, which drives the library from files.
-import butchery { Plan }
+import butchery { Carcass, Plan, Tolerance, Verdict }
 import cli
 import io
 import system
 import ./printing
 
-// Checks plans for butchering a carcass.
+// Checks plans for butchering a carcass, and accounts for its weight.
 data Options { command: Command }
 
 type Command =
   | check(cuts: cli.File, plan: cli.File)  // check that no two cuts claim the same meat
+  // show yields and gaps
+  | report(cuts: cli.File, plan: cli.File, weights: cli.File, ReportOptions)
+
+data ReportOptions {
+  tolerance: Tolerance = :weight(0),  // the gap to allow in each parent, such as 0.05 or 0.5%
+}
 
 Options is cli.Cli { command as "COMMAND" }
+ReportOptions is cli.Cli { tolerance as "-t --tolerance GAP" }
 
 const exit_ok: u8 = 0
 const exit_flagged: u8 = 1
 const exit_bad_input: u8 = 2
+const exit_partly_weighed: u8 = 3
+
+table exit_code(verdict: Verdict) -> u8 {
+  :balanced    => exit_ok
+  :unexplained => exit_flagged
+  :waiting     => exit_partly_weighed
+}
 
 type Failure = bad_input(Text) | refused(Text)
 
@@ -32,11 +46,21 @@ fn load_plan(cuts: cli.File, plan: cli.File) -> Plan {
   }
 }
 
+fn load_weights(take plan: Plan, weights: cli.File) -> Carcass {
+  text = read_input(weights)
+  butchery.read_weights(plan, text) catch e { fail Failure.bad_input("{weights.text()}: {e}") }
+}
+
 fn run(command: Command) -> u8 {
   match command {
     :check(cuts, plan) => {
       Console.print(printing.accepted(load_plan(cuts, plan)))
       exit_ok
+    }
+    :report(cuts, plan, weights, options) => {
+      report = load_weights(load_plan(cuts, plan), weights).report(options.tolerance)
+      Console.print(printing.report_text(report))
+      exit_code(report.verdict())
     }
   }
 }

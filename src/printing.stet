@@ -1,9 +1,88 @@
 // Words the library's answers for a terminal.
-import butchery { Plan }
+import butchery { Amount, Balance, Percent, Plan, Report, Row, Totals }
+import unicode
 
 pub fn accepted(plan: Plan) -> Text {
   var text = "No two cuts claim the same meat."
   unused = plan.unused_meat()
   if not unused.is_empty() { text += "\nNo finished cut uses: {unused.join(", ")}" }
   text
+}
+
+pub fn report_text(report: Report) -> Text {
+  "{yield_table(report.rows)}\n{totals_table(report.totals)}\n{findings(report)}"
+}
+
+fn yield_table(rows: [Row]) -> Text {
+  var lines: List<List<Text>> = [
+    ["Cut", "Weight", "Of parent", "Of carcass", "Trim", "Moisture", "Gap"],
+  ]
+  for row in rows { lines.push(cells_of(row)) }
+  unicode.format_table(lines, [:left, :right, :right, :right, :right, :right, :right])
+}
+
+fn cells_of(row: Row) -> List<Text> {
+  var cells: List<Text> = [
+    "  ".repeat(row.depth) + row.name,
+    if row.weight is some(weight) { "{weight}" } else { "-" },
+    percent(row.of_parent),
+    percent(row.of_carcass),
+  ]
+
+  if not row.is_finished { cells += ["{row.trim}", "{row.moisture}"] }
+  if row.balance is some(balance) { cells += ["{balance.gap}", "{balance.verdict.name}"] }
+  cells
+}
+
+fn percent(share: Percent?) -> Text {
+  if share is some(known) { "{known}%" } else { "-" }
+}
+
+fn totals_table(totals: Totals) -> Text {
+  var lines: List<List<Text>> = [
+    ["Finished cuts", "{totals.cuts}"],
+    ["Trim", "{totals.trim}"],
+    ["Moisture loss", "{totals.moisture}"],
+  ]
+
+  gaps: List<(Str, Amount)> = [
+    ("Gaps within tolerance", totals.tolerated),
+    ("Left for unweighed cuts", totals.waiting),
+    ("Unexplained loss", totals.missing),
+    ("Unexplained excess", totals.excess),
+  ]
+
+  for (label, amount) in gaps {
+    if amount != 0 { lines.push([label, "{amount}"]) }
+  }
+
+  unicode.format_table(lines, [:left, :right])
+}
+
+fn findings(report: Report) -> Text {
+  var lines = List<Text>()
+  for row in report.rows {
+    if row.balance is some(balance) and balance.verdict is :unexplained {
+      lines.push(unexplained(row.name, balance))
+    }
+  }
+
+  to_weigh = report.still_to_weigh().map(name => "\"{name}\"")
+  if not to_weigh.is_empty() { lines.push("Still to weigh: {to_weigh.join(", ")}") }
+
+  conclusion = match report.verdict() {
+    :balanced => "All the weight is accounted for"
+    :waiting => "Nothing is unexplained so far"
+    :unexplained => "Some weight is unexplained"
+  }
+
+  lines.push("{conclusion}, at a tolerance of {report.tolerance}.")
+  lines.join("\n")
+}
+
+fn unexplained(name: Str, balance: Balance) -> Text {
+  parts = balance.parts
+  direction = if balance.gap > 0 { "is missing from" } else { "too much came out of" }
+  "UNEXPLAINED: {balance.gap.abs()} {direction} \"{name}\", which weighed {balance.weight}.\n"
+    + "  It gave {parts.cuts} of cuts, {parts.trim} of trim and {parts.moisture} of moisture loss."
 }
