@@ -39,6 +39,7 @@ internal fn read_tree(text: Str) -> Tree fails FileError {
   var tree = Tree.new(carcass) catch e { fail lines[top].error("{e}") }
   for line in lines[..top] { add_muscle(edit tree, line) }
   add_cuts(edit tree, carcass, lines[top + 1..])
+  for line in lines[top + 1..] { check_has_meat(tree, line) }
   tree
 }
 
@@ -72,6 +73,15 @@ fn add_cuts(edit tree: Tree, carcass: Str, lines: [Line]) fails FileError {
 
 fn add_cut(edit tree: Tree, name: Str, parent: Str, meat: [Str]) fails TreeError {
   if meat.is_empty() { tree.add_section(name, parent) } else { tree.add_cut(name, parent, meat) }
+}
+
+// A cut whose colon was forgotten reads as an empty section, and its meat would never be claimed.
+fn check_has_meat(tree: Tree, line: Line) fails FileError {
+  (name, _) = name_and_list(line.text)
+  id = tree.find(name) else panic("every line's cut was added")
+  if tree.cuts[id].meat.is_empty() {
+    fail line.error("\"{name}\" needs a colon and its meat, or a cut below it that has some")
+  }
 }
 
 // Splits "NAME" or "NAME: ITEM, ITEM".

@@ -46,6 +46,11 @@ test "a mistake is reported with its line" {
     == `line 2: there is already a muscle or portion called "A"`
 }
 
+test "a cut whose colon was forgotten is refused" {
+  expect problem("muscle eye\ncarcass C\n Loin\n  Rack: eye\n  Roast eye")
+    == `line 5: "Roast eye" needs a colon and its meat, or a cut below it that has some`
+}
+
 test "an unclear indent is refused" {
   expect problem("carcass C\n    X\n{each("  ", "\t")}Y")
     == "line 3: the indent doesn't line up with the cuts above it"
