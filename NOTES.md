@@ -11,5 +11,18 @@
 3. A parent balances only if it weighs what its cuts, trim and recorded moisture do, within my tolerance. Any larger gap, over or under, is flagged as unexplained.
 4. Moisture loss is only ever what I recorded. No gap is written off as moisture, or as trim.
 5. All of the carcass's weight is in the totals, and none of it twice.
-6. A weight that I haven't taken is never guessed or counted as zero, and skipping a primal's weight doesn't hide a gap.
+6. A cut that I haven't weighed is never guessed at or taken to weigh nothing, and skipping a primal's weight doesn't hide a gap.
 7. A cut's yield is its weight as a share of its own parent's, and of the carcass's.
+
+## Other rules
+- A cut's name is unique in its whole tree. Names match whatever their case and outer spaces.
+- A name can't be blank or have a control character. A muscle's or a portion's can't have a slash, a comma or a colon. In a file, a cut's can't have a colon or start with `#`.
+- Meat has to be declared before a cut uses it, so that a misspelling can't hide a clash.
+- A section with no meat below it is refused in a cuts file, and can't be chosen through the library.
+- A refusal has one line for each portion that's fought over. If more than two rival cuts claim it, the last two in the tree are named.
+- An empty plan leaves the carcass whole, and naming a cut twice is the same as naming it once.
+- A weight is from 0 to 100,000,000, so that sums stay exact. A fourth decimal place is refused, and not rounded. A percentage tolerance is from 0 to 100, with up to two places.
+- A gap that equals the tolerance is within it.
+- A reading for a cut outside the plan is refused, and so is trim or moisture above 0 on a finished cut.
+- A weights file can't give the same reading twice, or have an unknown column. Through the library, a new reading replaces the old.
+- A yield's tie is rounded up. It can be over 100%, and there's none of a whole that weighs 0.
