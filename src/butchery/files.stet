@@ -15,8 +15,11 @@ fn Line.error(self, take message: Text) -> FileError { FileError { line: @number
 
 // Only a whole line can be a comment, since cuts have names such as "Rib #109".
 fn content_lines(text: Str) -> List<Line> {
+  // A lone CR ends a line too. Otherwise a comment could swallow a whole plan, clashes and all.
+  all = text.lines().flat_map(line => line.split('\r').list())
+
   var lines = List<Line>()
-  for at, line in text.lines() {
+  for at, line in all {
     content = unicode.trim(line)
     if content.is_empty() or content.starts_with("#") { continue }
     (indent, _) = line.cut_text(content)

@@ -37,6 +37,12 @@ test "a plan names a cut on each line, and a # inside a name isn't a comment" {
   expect read_plan(tree, "# Rib\n\n  rib #109 \n").unused_meat() == ["b"]
 }
 
+test "a comment ends at any kind of line ending, so that it can't hide a clash" {
+  plan = "# Sunday\nRoast\nSteaks".replace("\n", each("\n", "\r\n", "\r"))
+  expect read_plan(pork(), plan) fails :clashes(_)
+  expect read_tree(pork_file.replace("\n", "\r")) == pork()
+}
+
 test "a mistake is reported with its line" {
   expect problem("") == `line 1: the file has no "carcass NAME" line`
   expect problem("\nmussel a\ncarcass C") == `line 2: expected "muscle NAME" or "carcass NAME"`

@@ -18,6 +18,11 @@ test "a cut outside the plan may have a row, but not a reading" {
   expect problem("cut,weight\nSteaks,1") == `line 2: "Steaks" isn't in the plan`
 }
 
+test "a column can't be given twice, however it's written" {
+  expect problem("cut,weight,{each("weight", " Weight", "CUT")}\nLeg,1,2")
+    == "line 1: two columns have the same name"
+}
+
 test "no reading is dropped or guessed at" {
   expect problem(each("", "Side,20"))
     == "line 1: expected a header, such as cut,weight,trim,moisture"
