@@ -2,6 +2,7 @@
 import random
 
 // Cut 0 is the carcass. Each of the six bits of `meat` is a portion, and a section has no `meat`.
+// Readings are in thousandths.
 data ModelCut {
   parent: Int? = none,
   meat: u8? = none,
@@ -75,6 +76,20 @@ fn claimed(cuts: [ModelCut], id: Int) -> u8 {
   if children(cuts, id).any(child => is_made(cuts, child)) { 0 } else { meat_below(cuts, id) }
 }
 
+fn model_clashes(cuts: [ModelCut]) -> List<Clash> {
+  var clashes = List<Clash>()
+  for b in 0..cuts.size {
+    for a in 0..b {
+      if family(cuts, a).has(b) { continue }
+      for meat in names_of(claimed(cuts, a) & claimed(cuts, b)) {
+        clashes.push(Clash { first: "{a}", second: "{b}", meat })
+      }
+    }
+  }
+
+  clashes
+}
+
 fn random_alternatives(edit rng: random.Rng) -> List<ModelCut> {
   var cuts: List<ModelCut> = [ModelCut { meat: all_meat }], room: List<u8> = [all_meat]
   for _ in 0..rng.below(12) {
@@ -95,16 +110,7 @@ test "a plan is refused exactly when two cuts share meat, and all of that meat i
   var rng = random.new(1), refusals = 0
   for _ in 0..1000 {
     cuts = random_alternatives(edit rng)
-    var expected = List<Clash>()
-    for b in 0..cuts.size {
-      for a in 0..b {
-        if family(cuts, a).has(b) { continue }
-        for meat in names_of(claimed(cuts, a) & claimed(cuts, b)) {
-          expected.push(Clash { first: "{a}", second: "{b}", meat })
-        }
-      }
-    }
-
+    expected = model_clashes(cuts)
     var found = List<Clash>()
     _ = plan_for(cuts) catch :clashes(clashes) { found = clashes }
     expect found.all(clash => expected.has(clash))
@@ -115,46 +121,87 @@ test "a plan is refused exactly when two cuts share meat, and all of that meat i
   expect 200 < refusals < 800  // Both outcomes are well tried.
 }
 
+fn made_children(cuts: [ModelCut], id: Int) -> List<Int> {
+  children(cuts, id).filter(child => is_made(cuts, child))
+}
+
+// Gives each parent a weight that's close to that of its parts, and then forgets some weights.
+// Every reading is a multiple of `step`.
+fn weigh(edit cuts: List<ModelCut>, edit rng: random.Rng, step: Int) {
+  var weights = List.filled(cuts.size, 0)
+  for id in reverse 0..cuts.size {
+    if not is_made(cuts, id) { continue }
+    below = made_children(cuts, id)
+    if not below.is_empty() {
+      (cuts[id].trim, cuts[id].moisture) = (rng.below(3) * step, rng.below(3) * step)
+    }
+
+    weights[id] = below.sum(child => weights[child]) + rng.below(5) * step
+    if rng.below(5) > 0 { cuts[id].weight = weights[id] }
+  }
+}
+
+// Every cut is chosen, and the readings are whole numbers.
 fn random_weighing(edit rng: random.Rng) -> List<ModelCut> {
   var cuts: List<ModelCut> = [ModelCut {}]
   for _ in 0..rng.below(7) { cuts.push(ModelCut { parent: rng.below(cuts.size) }) }
-
-  // Each parent is given a weight that's close to that of its parts, and then some are forgotten.
-  var weights = List.filled(cuts.size, 0)
-  for id in reverse 0..cuts.size {
-    below = children(cuts, id)
-    if below.is_empty() {
-      if id > 0 { cuts[id].meat = u8(1) << (id - 1) }
-      weights[id] = rng.below(5)
-    } else {
-      (cuts[id].trim, cuts[id].moisture) = (rng.below(3), rng.below(3))
-      weights[id] = below.sum(child => weights[child]) + rng.below(5)
-    }
-
-    if rng.below(5) > 0 { cuts[id].weight = weights[id] }
+  for id in 1..cuts.size {
+    if children(cuts, id).is_empty() { cuts[id].meat = u8(1) << (id - 1) }
   }
 
+  weigh(edit cuts, edit rng, step: 1000)
   cuts
 }
 
-// Returns a weighed parent's gap and verdict, at a tolerance of 1.
-fn model_balance(cuts: [ModelCut], id: Int) -> (Amount, Verdict)? {
-  var open = children(cuts, id), is_waiting = false
+// Returns a tree with rival cuts, of which some that don't clash are chosen.
+fn random_plan(edit rng: random.Rng) -> List<ModelCut> {
+  loop {
+    cuts = random_alternatives(edit rng)
+    if model_clashes(cuts).is_empty() { return cuts }
+  }
+}
+
+fn is_within(tolerance: Tolerance, gap: Int, parent: Int) -> Bool {
+  match tolerance {
+    :weight(limit) => gap.abs() <= limit.units
+    :percent(share) => gap.abs() * 100 * 100 <= parent * share.units
+  }
+}
+
+fn model_balance(cuts: [ModelCut], id: Int, tolerance: Tolerance) -> Balance? {
+  var open = made_children(cuts, id)
   if open.is_empty() { return none }
-  var gap = (try cuts[id].weight) - cuts[id].trim - cuts[id].moisture
+  weight = try cuts[id].weight
+
+  var meat = 0, trim = cuts[id].trim, moisture = cuts[id].moisture, is_complete = true
   while open.pop() is some(at) {
-    if cuts[at].weight is some(weight) {
-      gap -= weight
+    if cuts[at].weight is some(weighed) {
+      meat += weighed
     } else {
-      gap -= cuts[at].trim + cuts[at].moisture
-      open += children(cuts, at)
-      if children(cuts, at).is_empty() { is_waiting = true }
+      trim += cuts[at].trim
+      moisture += cuts[at].moisture
+      open += made_children(cuts, at)
+      if made_children(cuts, at).is_empty() { is_complete = false }
     }
   }
 
-  if gap < -1 { return (Amount(gap), :unexplained) }
-  if is_waiting { return (Amount(gap), :waiting) }
-  (Amount(gap), if gap > 1 { :unexplained } else { :balanced })
+  gap = weight - meat - trim - moisture
+  Balance {
+    weight: Amount.units(weight),
+    parts: Parts {
+      cuts: Amount.units(meat),
+      trim: Amount.units(trim),
+      moisture: Amount.units(moisture),
+      is_complete,
+    },
+    gap: Amount.units(gap),
+    verdict: match (is_within(tolerance, gap, weight), is_complete) {
+      (true, true) => :balanced
+      (false, true) => :unexplained
+      (false, false) if gap < 0 => :unexplained
+      (_, false) => :waiting
+    },
+  }
 }
 
 fn model_yield(part: Int?, whole: Int?) -> Percent? {
@@ -162,45 +209,119 @@ fn model_yield(part: Int?, whole: Int?) -> Percent? {
   Percent.units(((try part) * 20_000 / (try whole) + 1) / 2)
 }
 
-test "a partly weighed carcass has the model's yields, gaps and totals" {
-  var rng = random.new(2), verdicts = List<Verdict>()
-  for _ in 0..1000 {
-    cuts = random_weighing(edit rng)
-    var carcass = Carcass.new(plan_for(cuts))
-    for id, cut in cuts {
-      if cut.weight is some(weight) { carcass.record("{id}", :weight, Amount(weight)) }
-      carcass.record("{id}", :trim, Amount(cut.trim))
-      carcass.record("{id}", :moisture, Amount(cut.moisture))
-    }
+fn model_row(cuts: [ModelCut], id: Int, tolerance: Tolerance) -> Row {
+  cut = cuts[id]
+  var depth = 0
+  for above in 0..id {
+    if family(cuts, above).has(id) { depth += 1 }
+  }
 
-    report = carcass.report(:weight(1))
-    expect report.rows.map(row => row.name) == family(cuts, 0).map(id => "{id}")
+  Row {
+    name: "{id}",
+    depth,
+    is_finished: made_children(cuts, id).is_empty(),
+    weight: if cut.weight is some(weight) { Amount.units(weight) } else { none },
+    trim: Amount.units(cut.trim),
+    moisture: Amount.units(cut.moisture),
+    of_parent: if cut.parent is some(at) { model_yield(cut.weight, cuts[at].weight) } else { none },
+    of_carcass: model_yield(cut.weight, cuts[0].weight),
+    balance: model_balance(cuts, id, tolerance),
+  }
+}
 
-    var seen = List<Verdict>()
-    for at, id in family(cuts, 0) {
-      (row, cut) = (report.rows[at], cuts[id])
-      expect row.of_carcass == model_yield(cut.weight, cuts[0].weight)
-      if cut.parent is some(parent) {
-        expect row.of_parent == model_yield(cut.weight, cuts[parent].weight)
-      }
+fn model_totals(rows: [Row]) -> Totals {
+  var totals = Totals {}
+  for row in rows {
+    if row.is_finished and row.weight is some(weight) { totals.cuts += weight }
+    totals.trim += row.trim
+    totals.moisture += row.moisture
 
-      expect row.balance.map(balance => (balance.gap, balance.verdict)) == model_balance(cuts, id)
-      if model_balance(cuts, id) is some((_, verdict)) { seen.push(verdict) }
-    }
-
-    expect (report.verdict() == :unexplained) == seen.has(:unexplained)
-    expect (report.verdict() == :balanced)
-      == (cuts[0].weight is not none and seen.all(verdict => verdict == :balanced))
-    verdicts.push(report.verdict())
-
-    t = report.totals
-    expect t.moisture == Amount(cuts.sum(cut => cut.moisture))
-    expect t.trim == Amount(cuts.sum(cut => cut.trim))
-    if cuts[0].weight is some(weight) {
-      expect t.cuts + t.trim + t.moisture + t.tolerated + t.waiting + t.missing + t.excess
-        == Amount(weight)
+    balance = row.balance else continue
+    match (balance.verdict, balance.gap < 0) {
+      (:balanced, _) | (:waiting, true) => totals.tolerated += balance.gap
+      (:waiting, false) => totals.waiting += balance.gap
+      (:unexplained, false) => totals.missing += balance.gap
+      (:unexplained, true) => totals.excess += balance.gap
     }
   }
 
+  totals
+}
+
+// Records the model's readings, and expects every part of the report to be the model's.
+fn checked_report(cuts: [ModelCut], tolerance: Tolerance) -> Report {
+  made = family(cuts, 0).filter(id => is_made(cuts, id))
+  var carcass = Carcass.new(plan_for(cuts))
+  for id in made {
+    cut = cuts[id]
+    if cut.weight is some(weight) {
+      carcass.record("{id}", :weight, 99)  // This mistake is corrected at once.
+      carcass.record("{id}", :weight, Amount.units(weight))
+    }
+
+    // A 0 may be recorded or left out.
+    if cut.trim > 0 or id % 2 == 0 { carcass.record("{id}", :trim, Amount.units(cut.trim)) }
+    if cut.moisture > 0 or id % 2 == 0 {
+      carcass.record("{id}", :moisture, Amount.units(cut.moisture))
+    }
+  }
+
+  report = carcass.report(tolerance)
+  rows = made.map(id => model_row(cuts, id, tolerance))
+  expect report == Report { rows, totals: model_totals(rows), tolerance }
+
+  needed = made.filter(id => id == 0 or made_children(cuts, id).is_empty())
+  expect report.still_to_weigh() == needed.filter(id => cuts[id].weight is none).map(id => "{id}")
+
+  seen = rows.filter_map(row => row.balance?.verdict)
+  expect (report.verdict() == :unexplained) == seen.has(:unexplained)
+  expect (report.verdict() == :balanced)
+    == (cuts[0].weight is not none and seen.all(verdict => verdict == :balanced))
+
+  if cuts[0].weight is some(weight) {
+    t = report.totals
+    expect t.cuts + t.trim + t.moisture + t.tolerated + t.waiting + t.missing + t.excess
+      == Amount.units(weight)
+  }
+
+  report
+}
+
+test "a partly weighed carcass has the model's yields, gaps and totals" {
+  var rng = random.new(2), verdicts = List<Verdict>()
+  for _ in 0..1000 {
+    verdicts.push(checked_report(random_weighing(edit rng), :weight(1)).verdict())
+  }
+
   expect Verdict.all.all(verdict => verdicts.count(other => other == verdict) > 100)
+}
+
+test "each total is the model's at any percentage, and all of them are well tried" {
+  var rng = random.new(3), seen = List<Totals>()
+  for _ in 0..1000 {
+    share = Percent.units(rng.below(9) * 500)
+    seen.push(checked_report(random_weighing(edit rng), :percent(share)).totals)
+  }
+
+  expect seen.count(t => t.tolerated > 0) > 20 and seen.count(t => t.tolerated < 0) > 20
+  expect seen.count(t => t.waiting > 0 and t.tolerated != 0) > 20
+  expect seen.count(t => t.missing > 0 and t.excess < 0) > 20
+}
+
+test "a plan with rival cuts left out has the model's report" (seed: u64, tolerance: Tolerance) {
+  var rng = random.new(seed), cuts = random_plan(edit rng)
+
+  // At the smallest step, a percentage falls between two weights that can be recorded.
+  weigh(edit cuts, edit rng, step: each(1, 37, 1_000_000_000))
+  _ = checked_report(cuts, tolerance)
+}
+
+test "a plan's unused meat is what's in none of its finished cuts" (seed: u64) {
+  var rng = random.new(seed), unused = all_meat
+  cuts = random_plan(edit rng)
+  for id in 0..cuts.size {
+    if made_children(cuts, id).is_empty() { unused &= ~claimed(cuts, id) }
+  }
+
+  expect plan_for(cuts).unused_meat() == names_of(unused)
 }
