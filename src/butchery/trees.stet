@@ -1,6 +1,8 @@
 // A tree of every cut that could be made from one kind of carcass, with the meat that each uses.
 import unicode
 
+part proofs/trees
+
 // Cuts and portions are numbered in the order in which they were added.
 internal type CutId = Size
 internal type PortionId = Size
@@ -28,6 +30,47 @@ pub type Tree {
   claim every id, cut in @cuts {
     if cut.parent is some(parent) { parent < id } else { id == carcass_id }
   }
+
+  // The carcass holds all the meat there is, and each other cut's lies within its parent's.
+  claim not @cuts[carcass_id].is_section
+  claim every portion: PortionId {
+    holds(@cuts, carcass_id, portion) == (portion < @portions.size)
+  }
+  claim is_nested(@cuts)
+
+  // So a section holds all the meat below it, and it holds no other.
+  claim has_tight_sections(@cuts)
+
+internal spec fn holds(cuts: [Cut], id: CutId, portion: PortionId) -> Bool {
+  id < cuts.size and cuts[id].meat.has(portion)
+}
+
+internal spec fn is_child(cuts: [Cut], id: CutId, parent: CutId) -> Bool {
+  id < cuts.size and cuts[id].parent == parent
+}
+
+spec fn is_nested(cuts: [Cut]) -> Bool {
+  every id: CutId, parent: CutId, portion: PortionId {
+    if is_child(cuts, id, parent) and holds(cuts, id, portion) { holds(cuts, parent, portion) }
+  }
+}
+
+spec fn has_tight_sections(cuts: [Cut]) -> Bool {
+  every id: CutId, portion: PortionId {
+    if holds(cuts, id, portion) and cuts[id].is_section {
+      any child: CutId { is_child(cuts, child, id) and holds(cuts, child, portion) }
+    }
+  }
+}
+
+// Whether `after` starts with the cuts of `before`, and only their meat can differ.
+spec fn keeps_shape(before: [Cut], after: [Cut]) -> Bool {
+  before.size <= after.size and every id, cut in before {
+    after[id].name == cut.name
+      and after[id].parent == cut.parent
+      and after[id].is_section == cut.is_section
+  }
+}
 
 pub type TreeError =
   | bad_name(Text)
@@ -78,12 +121,25 @@ pub fn Tree.add_muscle(edit self, name: Str, portions: [Str] = []) fails TreeErr
   labels: List<Text> = if portions.is_empty() { [name] } else { portions.map(p => "{name}/{p}") }
   var ids = List<PortionId>()
   for label in labels {
+    invariant identical(@cuts, old @cuts) and @portions.size >= (old @portions).size
+    invariant every id: PortionId { ids.has(id) == ((old @portions).size <= id < @portions.size) }
+
     ids.push(@portions.size)
     @meat_by_name[meat_key(label)] = [@portions.size]
     @portions.push(label)
   }
 
   @cuts[carcass_id].meat.extend(ids)
+  prove keeps_shape(old @cuts, @cuts)
+  prove every id: CutId, portion: PortionId {
+    holds(@cuts, id, portion)
+      == (holds(old @cuts, id, portion) or (id == carcass_id and ids.has(portion)))
+  }
+
+  prove every id: CutId, parent: CutId {
+    is_child(@cuts, id, parent) == is_child(old @cuts, id, parent)
+  }
+
   @meat_by_name[meat_key(name)] = ids
 }
 
@@ -101,17 +157,27 @@ pub fn Tree.add_cut(edit self, name: Str, parent: Str, meat: [Str]) fails TreeEr
 
   above = @lineage(parent_id)
   for id in above {
+    invariant every done: CutId, portion: PortionId {
+      if above.has(done) and not _rest.has(done) and portions.has(portion) {
+        @cuts[done].is_section or holds(@cuts, done, portion)
+      }
+    }
+
     source = @cuts[id]
     if not source.is_section and portions.difference(source.meat).keys().first() is some(stray) {
       fail :outside_parent(name, @portions[stray], source.name)
     }
   }
 
-  for id in above {
-    if @cuts[id].is_section { @cuts[id].meat.add_all(portions) }
-  }
+  give_to_sections(edit @cuts, above, portions)
+  push(edit @cuts, edit @cut_ids, Cut {
+    name,
+    parent: parent_id,
+    is_section: false,
+    meat: portions,
+  })
 
-  @push(Cut { name, parent: parent_id, is_section: false, meat: portions })
+  proof stays_nested(old self, @cuts, parent_id, @cuts[@cuts.size - 1].meat)
 }
 
 // Adds a cut whose edges depend on the plan, such as a loin that may or may not take the head of
@@ -121,7 +187,7 @@ pub fn Tree.add_section(edit self, name: Str, parent: Str) fails TreeError {
   claim if fails { identical(self, old self) }
 
   parent_id = @place_for(name, parent)
-  @push(Cut { name, parent: parent_id, is_section: true, meat: Set() })
+  push(edit @cuts, edit @cut_ids, Cut { name, parent: parent_id, is_section: true, meat: Set() })
 }
 
 internal fn Tree.find(self, name: Str) -> CutId? { @cut_ids.get(unicode.name_key(name)) }
@@ -162,11 +228,32 @@ fn Tree.place_for(self, name: Str, parent: Str) -> CutId fails TreeError {
   @find(parent) else fail :unknown_parent(parent)
 }
 
-fn Tree.push(edit self, take cut: Cut) {
-  require cut.parent is some(parent) and parent < @cuts.size
+// These two take a tree's fields, since its claims don't hold between the one and the other.
+fn give_to_sections(edit cuts: List<Cut>, above: Set<CutId>, meat: Set<PortionId>) {
+  claim cuts.size == (old cuts).size and keeps_shape(old cuts, cuts)
+  claim every id in 0..cuts.size, portion: PortionId {
+    holds(cuts, id, portion)
+      == (holds(old cuts, id, portion)
+        or (above.has(id) and cuts[id].is_section and meat.has(portion)))
+  }
 
-  @cut_ids[unicode.name_key(cut.name)] = @cuts.size
-  @cuts.push(cut)
+  for next in above {
+    invariant cuts.size == (old cuts).size and keeps_shape(old cuts, cuts)
+    invariant every id in 0..cuts.size, portion: PortionId {
+      holds(cuts, id, portion)
+        == (holds(old cuts, id, portion)
+          or (above.has(id) and not _rest.has(id) and cuts[id].is_section and meat.has(portion)))
+    }
+
+    if cuts[next].is_section { cuts[next].meat.add_all(meat) }
+  }
+}
+
+fn push(edit cuts: List<Cut>, edit cut_ids: Map<Text, CutId>, take cut: Cut) {
+  require cut.parent is some(parent) and parent < cuts.size
+
+  cut_ids[unicode.name_key(cut.name)] = cuts.size
+  cuts.push(cut)
 }
 
 fn check_name(name: Str) fails TreeError {
