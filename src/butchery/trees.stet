@@ -41,6 +41,10 @@ pub type Tree {
   // So a section holds all the meat below it, and it holds no other.
   claim has_tight_sections(@cuts)
 
+  // A name finds the one cut that has it.
+  claim every id, cut in @cuts { @cut_ids.get(unicode.name_key(cut.name)) == id }
+  claim every key, id in @cut_ids { id < @cuts.size and unicode.name_key(@cuts[id].name) == key }
+
 internal spec fn holds(cuts: [Cut], id: CutId, portion: PortionId) -> Bool {
   id < cuts.size and cuts[id].meat.has(portion)
 }
@@ -110,6 +114,13 @@ pub fn Tree.new(carcass: Str) -> Tree fails TreeError {
 pub fn Tree.add_muscle(edit self, name: Str, portions: [Str] = []) fails TreeError {
   claim if fails { identical(self, old self) }
 
+  // The muscle's name stands for all of its own portions, and no others.
+  claim if succeeds {
+    @portions.size == (old @portions).size + max(portions.size, 1) and every id: PortionId {
+      @stands_for(name, id) == ((old @portions).size <= id < @portions.size)
+    }
+  }
+
   check_meat_name(name)
   if @meat_by_name.has(meat_key(name)) { fail :duplicate_meat(name) }
   var seen = Set<Text>()
@@ -120,8 +131,8 @@ pub fn Tree.add_muscle(edit self, name: Str, portions: [Str] = []) fails TreeErr
 
   labels: List<Text> = if portions.is_empty() { [name] } else { portions.map(p => "{name}/{p}") }
   var ids = List<PortionId>()
-  for label in labels {
-    invariant identical(@cuts, old @cuts) and @portions.size >= (old @portions).size
+  for at, label in labels {
+    invariant identical(@cuts, old @cuts) and @portions.size == (old @portions).size + at
     invariant every id: PortionId { ids.has(id) == ((old @portions).size <= id < @portions.size) }
 
     ids.push(@portions.size)
@@ -147,11 +158,24 @@ pub fn Tree.add_muscle(edit self, name: Str, portions: [Str] = []) fails TreeErr
 // It's an alternative to any cut on another branch that uses some of the same meat.
 pub fn Tree.add_cut(edit self, name: Str, parent: Str, meat: [Str]) fails TreeError {
   claim if fails { identical(self, old self) }
+  claim if succeeds { is_added(old self, self, name, parent, is_section: false) }
+
+  // The cut has all the meat that was named for it, and no other.
+  claim if succeeds {
+    every portion: PortionId {
+      holds(@cuts, @cuts.size - 1, portion)
+        == any wanted in meat { (old self).stands_for(wanted, portion) }
+    }
+  }
 
   parent_id = @place_for(name, parent)
   if meat.is_empty() { fail :no_meat(name) }
   var portions = Set<PortionId>()
-  for wanted in meat {
+  for at, wanted in meat {
+    invariant every portion: PortionId {
+      portions.has(portion) == any done in meat[..at] { @stands_for(done, portion) }
+    }
+
     portions.extend(@meat_by_name.get(meat_key(wanted)) else fail :unknown_meat(wanted))
   }
 
@@ -185,12 +209,37 @@ pub fn Tree.add_cut(edit self, name: Str, parent: Str, meat: [Str]) fails TreeEr
 // claims all the meat of every cut below it.
 pub fn Tree.add_section(edit self, name: Str, parent: Str) fails TreeError {
   claim if fails { identical(self, old self) }
+  claim if succeeds { is_added(old self, self, name, parent, is_section: true) }
 
   parent_id = @place_for(name, parent)
   push(edit @cuts, edit @cut_ids, Cut { name, parent: parent_id, is_section: true, meat: Set() })
 }
 
-internal fn Tree.find(self, name: Str) -> CutId? { @cut_ids.get(unicode.name_key(name)) }
+// Whether `after` has one more cut, below the named parent, and only the sections gained meat.
+spec fn is_added(before: Tree, after: Tree, name: Str, parent: Str, is_section: Bool) -> Bool {
+  cut = after.cuts.last() else return false
+  after.cuts.size == before.cuts.size + 1
+    and cut.name == name
+    and cut.is_section == is_section
+    and cut.parent == before.find(parent)
+    and keeps_shape(before.cuts, after.cuts)
+    and every id in 0..before.cuts.size, portion: PortionId {
+      after.cuts[id].is_section or holds(after.cuts, id, portion) == holds(before.cuts, id, portion)
+    }
+}
+
+spec fn Tree.stands_for(self, meat: Str, portion: PortionId) -> Bool {
+  @meat_by_name.get(meat_key(meat)) is some(portions) and portions.has(portion)
+}
+
+internal fn Tree.find(self, name: Str) -> CutId? {
+  claim if result is some(id) { id < @cuts.size }
+  claim every id, cut in @cuts {
+    (result == id) == (unicode.name_key(cut.name) == unicode.name_key(name))
+  }
+
+  @cut_ids.get(unicode.name_key(name))
+}
 
 // Whether `cut` is `source`, or is cut from it in any number of steps.
 internal spec fn Tree.comes_from(self, cut: CutId, source: CutId) -> Bool {
