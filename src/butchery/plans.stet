@@ -1,9 +1,14 @@
 // A plan is a choice of cuts from a tree that can all be made from one carcass.
-import ./trees { CutId, PortionId, Tree, carcass_id }
+import ./trees { CutId, PortionId, Tree, carcass_id, holds, is_child }
+
+part proofs/plans
 
 pub type Plan { internal readonly tree: Tree, internal readonly made: Set<CutId> }
   // However far apart two cuts are, they share no meat unless one is cut from the other.
   claim every a: CutId, b: CutId, portion: PortionId { not is_clash(@tree, @made, a, b, portion) }
+
+  // It starts from the carcass, and makes no cut without making its parent.
+  claim is_rooted(@tree, @made)
 
 // Two cuts, in the tree's order, and one muscle or portion that both claim.
 pub data Clash { first: Text, second: Text, meat: Text }
@@ -29,8 +34,40 @@ pub PlanError is Shown {
 
 // Plans to make the named cuts, and so also every cut that they come from.
 pub fn Plan.new(take tree: Tree, chosen: [Str]) -> Plan fails PlanError {
+  // The plan holds every chosen cut, the cuts that those come from, and no others.
+  claim if succeeds {
+    identical(result.tree, old tree) and is_choice(old tree, chosen, result.made)
+  }
+
+  // It's only refused for a fault in what was chosen.
+  claim if fails :unknown_cut(name) { chosen.has(name) and (old tree).find(name) is none }
+  claim if fails :empty_section(name) {
+    any wanted in chosen {
+      (old tree).find(wanted) is some(id)
+        and (old tree).cuts[id].name == name
+        and (old tree).cuts[id].meat.is_empty()
+    }
+  }
+
+  claim if fails :clashes(clashes) {
+    any made: Set<CutId> {
+      is_choice(old tree, chosen, made) and is_refusal(old tree, made, clashes)
+    }
+  }
+
+  // No name is passed over.
+  claim if succeeds {
+    every name in chosen { result.tree.find(name) is some(id) and result.made.has(id) }
+  }
+
   var ids: List<CutId> = [carcass_id]
-  for name in chosen {
+  for at, name in chosen {
+    invariant every id: CutId {
+      ids.has(id) == (id == carcass_id or any done in chosen[..at] { tree.find(done) == id })
+    }
+
+    invariant every done in chosen[..at] { tree.find(done) is not none }
+
     id = tree.find(name) else fail :unknown_cut(name)
 
     // This is most likely a cut whose meat was left out, which could never clash.
@@ -39,11 +76,28 @@ pub fn Plan.new(take tree: Tree, chosen: [Str]) -> Plan fails PlanError {
   }
 
   made = with_sources(tree, ids)
+  prove is_choice(tree, chosen, made)
+  prove every id in made, parent: CutId {
+    if is_child(tree.cuts, id, parent) { made.has(parent) }
+  } by {
+    prove every cut in ids {
+      if tree.comes_from(cut, id) { made.has(parent) }
+    } by {
+      trees.one_step_up(tree, cut, id, parent)
+    }
+  }
+
   Plan.of(tree, made)
 }
 
 fn Plan.of(take tree: Tree, take made: Set<CutId>) -> Plan fails PlanError {
+  proved require is_rooted(tree, made)
+
   claim if succeeds { identical(result.tree, old tree) and result.made == old made }
+  claim if fails {
+    fails :clashes(clashes) and is_refusal(old tree, old made, clashes)
+  }
+
   claim if fails {
     any a: CutId, b: CutId, portion: PortionId { is_clash(old tree, old made, a, b, portion) }
   }
@@ -64,6 +118,36 @@ pub fn Plan.unused_meat(self) -> List<Text> {
   }
 
   unused
+}
+
+internal spec fn is_rooted(tree: Tree, made: Set<CutId>) -> Bool {
+  made.has(carcass_id)
+    and (every id in made { id < tree.cuts.size })
+    and every id in made, parent: CutId {
+      if is_child(tree.cuts, id, parent) { made.has(parent) }
+    }
+}
+
+// Whether `made` is the carcass, the chosen cuts and those that they come from.
+spec fn is_choice(tree: Tree, chosen: [Str], made: Set<CutId>) -> Bool {
+  every id: CutId {
+    made.has(id)
+      == (id == carcass_id
+        or any name in chosen { tree.find(name) is some(cut) and tree.comes_from(cut, id) })
+  }
+}
+
+// Whether there are clashes, all of them are real, and they name all the meat that's fought over.
+spec fn is_refusal(tree: Tree, made: Set<CutId>, clashes: [Clash]) -> Bool {
+  clashes.size > 0
+    and (every clash in clashes { is_real(tree, made, clash) })
+    and every a: CutId, b: CutId, portion: PortionId {
+      if is_clash(tree, made, a, b, portion) { is_named(tree, clashes, portion) }
+    }
+}
+
+spec fn is_named(tree: Tree, clashes: [Clash], portion: PortionId) -> Bool {
+  any clash in clashes { tree.portions.get(portion) == clash.meat }
 }
 
 spec fn is_broken_down(tree: Tree, made: Set<CutId>, id: CutId) -> Bool {
@@ -109,6 +193,10 @@ fn find_clashes(tree: Tree, made: Set<CutId>) -> List<Clash> {
     every a: CutId, b: CutId, portion: PortionId { not is_clash(tree, made, a, b, portion) }
   }
 
+  claim every a: CutId, b: CutId, portion: PortionId {
+    if is_clash(tree, made, a, b, portion) { is_named(tree, result, portion) }
+  }
+
   // None is made up, or blamed on the wrong cut or meat.
   claim every clash in result { is_real(tree, made, clash) }
 
@@ -116,10 +204,8 @@ fn find_clashes(tree: Tree, made: Set<CutId>) -> List<Clash> {
   by_portion = claimants(tree, made)
   for portion, cuts in by_portion {
     invariant every clash in clashes { is_real(tree, made, clash) }
-    invariant if clashes.is_empty() {
-      every a: CutId, b: CutId, done: PortionId {
-        if done < portion { not is_clash(tree, made, a, b, done) }
-      }
+    invariant every a: CutId, b: CutId, done: PortionId {
+      if done < portion and is_clash(tree, made, a, b, done) { is_named(tree, clashes, done) }
     }
 
     (a, b) = find_rivals(tree, cuts.keys()) else continue
