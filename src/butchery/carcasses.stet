@@ -2,7 +2,7 @@
 import ./pieces { Piece }
 import ./plans { Plan }
 import ./reports { Report }
-import ./trees { CutId, carcass_id }
+import ./trees { CutId, carcass_id, is_child }
 import ./weights { Tolerance, Weight }
 
 // A cut's trim and moisture are what it lost while it was broken down into its children.
@@ -12,6 +12,17 @@ pub type Carcass {
   plan: Plan,
   children: List<List<CutId>>,  // The planned children of each cut in the tree.
   readings: Map<(CutId, Measure), Weight> = Map(),
+}
+  claim @children.size == @plan.tree.cuts.size
+  claim every id, listed in @children { listed == @plan.cuts_from(id) }
+
+  // Every reading is one that the report will count, and count once.
+  claim every id: CutId, measure: Measure {
+    if @readings.get((id, measure)) is some(reading) { is_countable(@plan, id, measure, reading) }
+  }
+
+spec fn is_countable(plan: Plan, id: CutId, measure: Measure, reading: Weight) -> Bool {
+  plan.made.has(id) and (measure is :weight or reading == 0 or not plan.is_finished(id))
 }
 
 pub type RecordError = unknown_cut(Text) | not_in_plan(Text) | not_broken_down(Text, Measure)
@@ -28,8 +39,13 @@ pub RecordError is Shown {
 }
 
 pub fn Carcass.new(take plan: Plan) -> Carcass {
+  claim identical(result.plan, old plan) and result.readings.is_empty()
+
   var children = List.filled(plan.tree.cuts.size, List<CutId>())
   for id, cut in plan.tree.cuts {
+    invariant children.size == plan.tree.cuts.size
+    invariant every parent, listed in children { listed == plan.cuts_before(id, parent) }
+
     if plan.made.has(id) and cut.parent is some(parent) { children[parent].push(id) }
   }
 
@@ -39,6 +55,16 @@ pub fn Carcass.new(take plan: Plan) -> Carcass {
 // Records a reading, in place of any earlier one of the same measure for that cut.
 pub fn Carcass.record(edit self, cut: Str, measure: Measure, reading: Weight) fails RecordError {
   claim if fails { identical(self, old self) } else { @recorded(cut, measure) == reading }
+
+  // It's refused exactly when it would count for nothing, or count twice.
+  claim succeeds == (@plan.tree.find(cut) is some(id) and is_countable(@plan, id, measure, reading))
+
+  // No other reading changes.
+  claim identical(@plan, old @plan)
+  claim every other: CutId, kind: Measure {
+    (@plan.tree.find(cut) == other and kind == measure)
+      or @readings.get((other, kind)) == (old @readings).get((other, kind))
+  }
 
   id = @plan.tree.find(cut) else fail :unknown_cut(cut)
   if not @plan.made.has(id) { fail :not_in_plan(cut) }

@@ -120,7 +120,41 @@ pub fn Plan.unused_meat(self) -> List<Text> {
   unused
 }
 
-internal spec fn is_rooted(tree: Tree, made: Set<CutId>) -> Bool {
+internal spec fn Plan.is_finished(self, id: CutId) -> Bool {
+  @made.has(id) and not is_broken_down(@tree, @made, id)
+}
+
+// The planned cuts that are made straight from `parent`, in the tree's order.
+internal spec fn Plan.cuts_from(self, parent: CutId) -> [CutId] {
+  claim every child: CutId {
+    result.has(child) == (@made.has(child) and is_child(@tree.cuts, child, parent))
+  }
+
+  claim every child in result { parent < child < @tree.cuts.size }
+  claim (result.size > 0) == is_broken_down(@tree, @made, parent)
+
+  @cuts_before(@tree.cuts.size, parent)
+}
+
+// The same, of the cuts that are numbered below `end`.
+internal spec fn Plan.cuts_before(self, end: CutId, parent: CutId) -> [CutId] {
+  decreases end
+  claim every child: CutId {
+    result.count_of(child)
+      == if child < end and @made.has(child) and is_child(@tree.cuts, child, parent) {
+        1
+      } else {
+        0
+      }
+  }
+
+  if end == 0 { return [] }
+  last: CutId = end - 1
+  earlier = @cuts_before(last, parent)
+  if @made.has(last) and is_child(@tree.cuts, last, parent) { earlier + [last] } else { earlier }
+}
+
+spec fn is_rooted(tree: Tree, made: Set<CutId>) -> Bool {
   made.has(carcass_id)
     and (every id in made { id < tree.cuts.size })
     and every id in made, parent: CutId {

@@ -11,10 +11,6 @@ pub proof fn no_meat_is_sold_twice(plan: Plan, a: CutId, b: CutId, portion: Port
   prove not is_clash(plan.tree, plan.made, a, b, portion)
 }
 
-internal spec fn Plan.is_finished(self, id: CutId) -> Bool {
-  @made.has(id) and not is_broken_down(@tree, @made, id)
-}
-
 proof fn nothing_comes_from_finished(plan: Plan, cut: CutId, finished: CutId) {
   require cut != finished, plan.made.has(cut), plan.is_finished(finished)
   claim not plan.tree.comes_from(cut, finished)
