@@ -1,4 +1,5 @@
 // Checks a parent's weight against what came out of it.
+import ./accounts { Account }
 import ./weights { Amount, Tolerance, Weight }
 
 // A cut that was really made, with what was recorded for it and the pieces that it was cut into.
@@ -42,6 +43,17 @@ internal spec fn output(piece: Piece) -> Int {
 internal spec fn is_output_weighed(piece: Piece) -> Bool {
   piece.children.size > 0
     and every child in piece.children { child.weight is not none or is_output_weighed(child) }
+}
+
+internal spec fn account_of(piece: Piece) -> Account {
+  Account {
+    is_finished: piece.children.size == 0,
+    weight: piece.weight,
+    trim: piece.trim,
+    moisture: piece.moisture,
+    output: output(piece),
+    is_output_weighed: is_output_weighed(piece),
+  }
 }
 
 // Returns none for a finished cut, or a parent that wasn't weighed.

@@ -1,5 +1,6 @@
 // Adds up where all of a carcass's weight went.
-import ./pieces { Balance, Piece, is_output_weighed, output }
+import ./accounts { Column }
+import ./pieces { Balance, Piece, account_of, output }
 import ./weights { Amount, Tolerance }
 
 // If the carcass was weighed, these add up to exactly its weight. What's missing and what's in
@@ -14,7 +15,7 @@ pub data Totals {
   excess: Amount = 0,     // This is unexplained and negative, where they weigh more.
 }
 
-spec fn Totals.sum(self) -> Int {
+internal spec fn Totals.sum(self) -> Int {
   @cuts.units
     + @trim.units
     + @moisture.units
@@ -24,51 +25,41 @@ spec fn Totals.sum(self) -> Int {
     + @excess.units
 }
 
-spec fn all_cuts(piece: Piece) -> Int {
-  if piece.children.size == 0 and piece.weight is some(weight) { return weight.units }
-  piece.children.sum(child => all_cuts(child))
+internal spec fn Totals.get(self, column: Column) -> Int {
+  match column {
+    :cuts => @cuts.units
+    :trim => @trim.units
+    :moisture => @moisture.units
+    :tolerated => @tolerated.units
+    :waiting => @waiting.units
+    :missing => @missing.units
+    :excess => @excess.units
+  }
 }
 
-spec fn all_trim(piece: Piece) -> Int {
-  piece.trim.units + piece.children.sum(child => all_trim(child))
-}
-
-spec fn all_moisture(piece: Piece) -> Int {
-  piece.moisture.units + piece.children.sum(child => all_moisture(child))
-}
-
-// The size of one piece's unexplained gap, whichever way it goes.
-spec fn unexplained(piece: Piece, tolerance: Tolerance) -> Int {
-  weight = piece.weight else return 0
-  gap = weight.units - output(piece)
-  if piece.children.size == 0 or tolerance.covers(gap, weight) { return 0 }
-  if gap < 0 { -gap } else if is_output_weighed(piece) { gap } else { 0 }
-}
-
-spec fn all_unexplained(piece: Piece, tolerance: Tolerance) -> Int {
-  unexplained(piece, tolerance) + piece.children.sum(child => all_unexplained(child, tolerance))
+// The shares of a piece and of everything below it.
+internal spec fn total(piece: Piece, column: Column, tolerance: Tolerance) -> Int {
+  account_of(piece).share(column, tolerance)
+    + piece.children.sum(child => total(child, column, tolerance))
 }
 
 internal fn add_up(piece: Piece, tolerance: Tolerance) -> Totals {
   // No weight is lost or counted twice.
   claim result.sum() == (piece.weight?.units else output(piece))
 
-  // No gap is written off as a cut, as trim or as moisture.
-  claim result.cuts.units == all_cuts(piece)
-  claim result.trim.units == all_trim(piece)
-  claim result.moisture.units == all_moisture(piece)
-
-  // Every unexplained gap shows in full.
-  claim result.excess <= 0 <= result.missing
-  claim result.missing.units - result.excess.units == all_unexplained(piece, tolerance)
+  // Each reading and each gap is in its own total, so none can be passed off as another.
+  claim every column: Column { result.get(column) == total(piece, column, tolerance) }
+  claim result.excess <= 0 <= result.missing and result.waiting >= 0
 
   var totals = Totals { trim: piece.trim, moisture: piece.moisture }
   if piece.children.is_empty() and piece.weight is some(weight) { totals.cuts = weight }
   if piece.balance(tolerance) is some(balance) { totals.add_gap(balance) }
   for at, child in piece.children {
-    invariant totals.missing.units - totals.excess.units
-      == unexplained(piece, tolerance)
-        + piece.children[..at].sum(done => all_unexplained(done, tolerance))
+    invariant every column: Column {
+      totals.get(column)
+        == account_of(piece).share(column, tolerance)
+          + piece.children[..at].sum(done => total(done, column, tolerance))
+    }
 
     totals.add(add_up(child, tolerance))
   }
