@@ -56,6 +56,13 @@ internal spec fn account_of(piece: Piece) -> Account {
   }
 }
 
+internal spec fn Balance.shows(self, account: Account, tolerance: Tolerance) -> Bool {
+  account.weight == @weight
+    and @gap.units == account.gap()
+    and (@verdict is :unexplained) == account.is_unexplained(tolerance)
+    and (@verdict is :balanced) == (account.is_output_weighed and account.is_within(tolerance))
+}
+
 // Returns none for a finished cut, or a parent that wasn't weighed.
 internal fn Piece.balance(self, tolerance: Tolerance) -> Balance? {
   claim (result is none) == (@weight is none or @children.is_empty())

@@ -50,14 +50,18 @@ internal fn Tolerance.allows(self, gap: Amount, parent: Weight) -> Bool {
   -limit <= gap <= limit
 }
 
+// Whether `share` is the nearest hundredth of a percent, with a tie going up.
+internal spec fn is_yield(share: Percent?, part: Weight?, whole: Weight?) -> Bool {
+  if part is some(p) and whole is some(w) and w > 0 {
+    share is some(s) and -w.units < 2 * (s.units * w.units - p.units * 10_000) <= w.units
+  } else {
+    share is none
+  }
+}
+
 // Returns none if either weight is unknown, or the whole weighs nothing.
 internal fn percent_of(part: Weight?, whole: Weight?) -> Percent? {
-  claim (result is none) == (part is none or whole is none or whole == 0)
-
-  // It's the nearest hundredth of a percent, and a tie goes up.
-  claim if result is some(share) and part is some(p) and whole is some(w) {
-    -w.units < 2 * (share.units * w.units - p.units * 10_000) <= w.units
-  }
+  claim is_yield(result, part, whole)
 
   Percent.from_ratio((try part).units * 100, (try whole).units, :half_up)
 }
