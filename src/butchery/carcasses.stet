@@ -1,9 +1,13 @@
 // One real carcass that's being cut to a plan, and the weights that have been taken so far.
-import ./pieces { Piece }
+import ./accounts { Account, Column }
+import ./pieces { Piece, account_of, is_output_weighed, output }
 import ./plans { Plan }
-import ./reports { Report }
+import ./reports { Entry, Report, entries, shows_all }
+import ./totals { total }
 import ./trees { CutId, carcass_id, is_child }
 import ./weights { Tolerance, Weight }
+
+part proofs/carcasses
 
 // A cut's trim and moisture are what it lost while it was broken down into its children.
 pub type Measure = weight | trim | moisture
@@ -81,11 +85,91 @@ pub fn Carcass.recorded(self, cut: Str, measure: Measure) -> Weight? {
 
 // Reports on whatever has been recorded so far.
 pub fn Carcass.report(self, tolerance: Tolerance) -> Report {
-  Report.of(@piece(carcass_id), tolerance)
+  // Each planned cut has one row, with its own readings, yields and balance. The lemma
+  // `family_is_the_plan` shows that this list has each of them once.
+  claim shows_all(result.rows, @plan.family(carcass_id).map(id => @entry(id)), tolerance)
+  claim result.tolerance == tolerance
+
+  // Each total is what the planned cuts add to it, and together they're the carcass's weight.
+  claim every column: Column {
+    result.totals.get(column) == @plan.made.keys().sum(id => @account(id).share(column, tolerance))
+  }
+
+  claim if @weight(carcass_id) is some(weight) { result.totals.sum() == weight.units }
+
+  piece = @piece(carcass_id)
+  proof plans.family_is_the_plan(@plan)
+  proof same_account(self, piece, carcass_id)
+  proof same_entries(self, piece, carcass_id)
+  prove every column: Column {
+    total(piece, column, tolerance)
+      == @plan.made.keys().sum(id => @account(id).share(column, tolerance))
+  } by {
+    same_total(self, piece, carcass_id, column, tolerance)
+    permutation_sum(
+      @plan.family(carcass_id),
+      @plan.made.keys(),
+      id => @account(id).share(column, tolerance),
+    )
+  }
+
+  Report.of(piece, tolerance)
+}
+
+// These say what the readings mean, with no use of `children` or of a Piece.
+spec fn Carcass.weight(self, id: CutId) -> Weight? { @readings.get((id, :weight)) }
+spec fn Carcass.trim(self, id: CutId) -> Weight { @readings.get((id, :trim)) else 0 }
+spec fn Carcass.moisture(self, id: CutId) -> Weight { @readings.get((id, :moisture)) else 0 }
+
+// The thousandths that came out of a cut.
+spec fn Carcass.output(self, id: CutId) -> Int { @output_before(@plan.tree.cuts.size, id) }
+
+// A cut's trim and moisture, and the weights of its children that are numbered below `end`. A child
+// that wasn't weighed stands for what came out of it in turn.
+spec fn Carcass.output_before(self, end: CutId, id: CutId) -> Int {
+  decreases (max(@plan.tree.cuts.size - id, 0), end)
+
+  if end == 0 { return @trim(id).units + @moisture(id).units }
+  last: CutId = end - 1
+  earlier = @output_before(last, id)
+  if not (@plan.made.has(last) and is_child(@plan.tree.cuts, last, id)) { return earlier }
+  earlier + (@weight(last)?.units else @output_before(@plan.tree.cuts.size, last))
+}
+
+spec fn Carcass.is_output_weighed(self, id: CutId) -> Bool {
+  decreases @plan.tree.cuts.size - id
+
+  @plan.cuts_from(id).size > 0 and every child in @plan.cuts_from(id) {
+    @weight(child) is not none or @is_output_weighed(child)
+  }
+}
+
+spec fn Carcass.account(self, id: CutId) -> Account {
+  Account {
+    is_finished: @plan.is_finished(id),
+    weight: @weight(id),
+    trim: @trim(id),
+    moisture: @moisture(id),
+    output: @output(id),
+    is_output_weighed: @is_output_weighed(id),
+  }
+}
+
+spec fn Carcass.entry(self, id: CutId) -> Entry {
+  cut = @plan.tree.cuts.get(id)
+  Entry {
+    name: cut?.name else "",
+    depth: @plan.tree.depth(id),
+    account: @account(id),
+    parent: if cut?.parent is some(parent) { @weight(parent) } else { none },
+    carcass: @weight(carcass_id),
+  }
 }
 
 // Trim or moisture that wasn't recorded explains no weight, so any that there was shows as a gap.
 fn Carcass.piece(self, id: CutId) -> Piece {
+  claim @is_piece_for(result, id)
+
   Piece {
     name: @plan.tree.cuts[id].name,
     weight: @readings.get((id, :weight)),

@@ -154,6 +154,22 @@ internal spec fn Plan.cuts_before(self, end: CutId, parent: CutId) -> [CutId] {
   if @made.has(last) and is_child(@tree.cuts, last, parent) { earlier + [last] } else { earlier }
 }
 
+// A cut, and then the family of each planned cut that's made from it.
+internal spec fn Plan.family(self, id: CutId) -> [CutId] {
+  [id] + @families_before(@tree.cuts.size, id)
+}
+
+// The families of a cut's children that are numbered below `end`.
+spec fn Plan.families_before(self, end: CutId, parent: CutId) -> [CutId] {
+  decreases (max(@tree.cuts.size - parent, 0), end)
+
+  if end == 0 { return [] }
+  last: CutId = end - 1
+  earlier = @families_before(last, parent)
+  if not (@made.has(last) and is_child(@tree.cuts, last, parent)) { return earlier }
+  earlier + [last] + @families_before(@tree.cuts.size, last)
+}
+
 spec fn is_rooted(tree: Tree, made: Set<CutId>) -> Bool {
   made.has(carcass_id)
     and (every id in made { id < tree.cuts.size })

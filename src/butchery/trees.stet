@@ -250,6 +250,14 @@ internal spec fn Tree.comes_from(self, cut: CutId, source: CutId) -> Bool {
   @cuts.get(cut)?.parent is some(parent) and parent < cut and @comes_from(parent, source)
 }
 
+// How many steps a cut is from the carcass.
+internal spec fn Tree.depth(self, cut: CutId) -> Int {
+  decreases cut
+  claim result >= 0
+
+  if @cuts.get(cut)?.parent is some(parent) and parent < cut { @depth(parent) + 1 } else { 0 }
+}
+
 // Returns the cut, its parent, and so on up to the carcass.
 internal fn Tree.lineage(self, cut: CutId) -> Set<CutId> {
   require cut < @cuts.size

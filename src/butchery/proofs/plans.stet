@@ -30,3 +30,67 @@ internal proof fn sources_are_made(plan: Plan, cut: CutId, source: CutId) {
     sources_are_made(plan, parent, source)
   }
 }
+
+// The carcass's family has each planned cut once, and nothing else.
+pub proof fn family_is_the_plan(plan: Plan) {
+  claim is_permutation(plan.family(carcass_id), plan.made.keys())
+  claim every id: CutId { plan.family(carcass_id).has(id) == plan.made.has(id) }
+
+  prove every id: CutId {
+    plan.family(carcass_id).count_of(id) == if plan.made.has(id) { 1 } else { 0 }
+  } by {
+    count_in_family(plan, carcass_id, id)
+    if plan.made.has(id) { trees.all_come_from_carcass(plan.tree, id) }
+  }
+
+  prove every id: CutId {
+    plan.made.keys().count_of(id) == if plan.made.has(id) { 1 } else { 0 }
+  }
+}
+
+proof fn count_in_family(plan: Plan, top: CutId, id: CutId) {
+  decreases plan.tree.cuts.size - top
+  require plan.made.has(top)
+  claim plan.family(top).count_of(id)
+    == if plan.made.has(id) and plan.tree.comes_from(id, top) { 1 } else { 0 }
+
+  // Only the child that's on the way down to the cut has it in its family.
+  way = plan.tree.toward(id, top)
+  is_below = id != top and plan.made.has(id) and plan.tree.comes_from(id, top)
+  if is_below { sources_are_made(plan, id, way) }
+  prove every child in plan.cuts_from(top) {
+    plan.family(child).count_of(id) == if is_below and child == way { 1 } else { 0 }
+  } by {
+    count_in_family(plan, child, id)
+    if plan.tree.comes_from(id, child) {
+      trees.one_step_up(plan.tree, id, child, top)
+      sources_are_in_line(plan.tree, id, child, way)
+    }
+  }
+
+  family_is_its_children(plan, top)
+  count_in_families(plan, plan.cuts_from(top), id, way, is_below)
+}
+
+proof fn count_in_families(plan: Plan, tops: [CutId], id: CutId, way: CutId, is_below: Bool) {
+  require every top in tops {
+    plan.family(top).count_of(id) == if is_below and top == way { 1 } else { 0 }
+  }
+
+  claim tops.flat_map(top => plan.family(top)).count_of(id)
+    == if is_below { tops.count_of(way) } else { 0 }
+}
+
+internal proof fn family_is_its_children(plan: Plan, id: CutId) {
+  claim plan.family(id) == [id] + plan.cuts_from(id).flat_map(child => plan.family(child))
+
+  families_are_joined(plan, plan.tree.cuts.size, id)
+}
+
+proof fn families_are_joined(plan: Plan, end: CutId, parent: CutId) {
+  decreases end
+  claim plan.families_before(end, parent)
+    == plan.cuts_before(end, parent).flat_map(child => plan.family(child))
+
+  if end > 0 { families_are_joined(plan, end - 1, parent) }
+}

@@ -109,3 +109,11 @@ pub proof fn section_is_its_cuts(tree: Tree, section: CutId, portion: PortionId)
 spec fn lists_below(tree: Tree, section: CutId, cut: CutId, portion: PortionId) -> Bool {
   tree.comes_from(cut, section) and holds(tree.cuts, cut, portion) and not tree.cuts[cut].is_section
 }
+
+internal proof fn all_come_from_carcass(tree: Tree, cut: CutId) {
+  decreases cut
+  require cut < tree.cuts.size
+  claim tree.comes_from(cut, carcass_id)
+
+  if tree.cuts[cut].parent is some(parent) { all_come_from_carcass(tree, parent) }
+}
