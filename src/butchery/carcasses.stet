@@ -2,7 +2,7 @@
 import ./accounts { Account, Column }
 import ./pieces { Piece, account_of, is_output_weighed, output }
 import ./plans { Plan }
-import ./reports { Entry, Report, entries, shows_all }
+import ./reports { Entry, Report, Row, entries, shows_all }
 import ./totals { total }
 import ./trees { CutId, carcass_id, is_child }
 import ./weights { Tolerance, Weight }
@@ -85,6 +85,14 @@ pub fn Carcass.recorded(self, cut: Str, measure: Measure) -> Weight? {
 
 // Reports on whatever has been recorded so far.
 pub fn Carcass.report(self, tolerance: Tolerance) -> Report {
+  // It's balanced exactly when all that has to be weighed is, and no gap is above the tolerance.
+  claim (result.verdict() is :balanced)
+    == (@is_fully_weighed() and every id in @plan.made { @account(id).is_within(tolerance) })
+
+  // Any larger gap is flagged, unless a cut that's still to be weighed could fill it.
+  claim (result.verdict() is :unexplained)
+    == any id in @plan.made { @account(id).is_unexplained(tolerance) }
+
   // Each planned cut has one row, with its own readings, yields and balance. The lemma
   // `family_is_the_plan` shows that this list has each of them once.
   claim shows_all(result.rows, @plan.family(carcass_id).map(id => @entry(id)), tolerance)
@@ -113,7 +121,9 @@ pub fn Carcass.report(self, tolerance: Tolerance) -> Report {
     )
   }
 
-  Report.of(piece, tolerance)
+  report = Report.of(piece, tolerance)
+  proof rows_give_the_verdict(self, report.rows, tolerance)
+  report
 }
 
 // These say what the readings mean, with no use of `children` or of a Piece.
@@ -141,6 +151,13 @@ spec fn Carcass.is_output_weighed(self, id: CutId) -> Bool {
 
   @plan.cuts_from(id).size > 0 and every child in @plan.cuts_from(id) {
     @weight(child) is not none or @is_output_weighed(child)
+  }
+}
+
+// Whether the carcass and every finished cut have a weight.
+spec fn Carcass.is_fully_weighed(self) -> Bool {
+  every id in @plan.made {
+    if id == carcass_id or @plan.is_finished(id) { @weight(id) is not none }
   }
 }
 

@@ -127,3 +127,47 @@ proof fn same_entry_lists(
     same_entry_lists(carcass, pieces[..ids.size - 1], ids[..ids.size - 1], depth, parent, whole)
   }
 }
+
+proof fn rows_give_the_verdict(carcass: Carcass, rows: [Row], tolerance: Tolerance) {
+  spec made = carcass.plan.made
+  spec order = carcass.plan.family(carcass_id)
+
+  require shows_all(rows, order.map(id => carcass.entry(id)), tolerance)
+
+  claim (any row in rows { row.is_flagged() })
+    == any id in made { carcass.account(id).is_unexplained(tolerance) }
+  claim (every row in rows { not row.needs_weighing() }) == carcass.is_fully_weighed()
+  claim if carcass.is_fully_weighed() {
+    every id in made { not carcass.account(id).could_fill() }
+  }
+
+  plans.family_is_the_plan(carcass.plan)
+  prove every at, id in order {
+    made.has(id)
+      and rows[at].is_flagged() == carcass.account(id).is_unexplained(tolerance)
+      and rows[at].needs_weighing()
+        == (carcass.weight(id) is none and (id == carcass_id or carcass.plan.is_finished(id)))
+  } by {
+    prove rows[at].shows(carcass.entry(id), tolerance)
+  }
+
+  if carcass.is_fully_weighed() {
+    prove every id in made {
+      carcass.plan.is_finished(id) or carcass.is_output_weighed(id)
+    } by {
+      nothing_is_waiting(carcass, id)
+    }
+  }
+}
+
+proof fn nothing_is_waiting(carcass: Carcass, id: CutId) {
+  decreases carcass.plan.tree.cuts.size - id
+  require carcass.is_fully_weighed(), carcass.plan.made.has(id)
+  claim carcass.plan.is_finished(id) or carcass.is_output_weighed(id)
+
+  prove every child in carcass.plan.cuts_from(id) {
+    carcass.weight(child) is not none or carcass.is_output_weighed(child)
+  } by {
+    nothing_is_waiting(carcass, child)
+  }
+}
