@@ -3,7 +3,7 @@ import ./accounts { Account, Column }
 import ./pieces { Piece, account_of, is_output_weighed, output }
 import ./plans { Plan }
 import ./reports { Entry, Report, Row, entries, shows_all }
-import ./totals { total }
+import ./totals { Totals, total }
 import ./trees { CutId, carcass_id, is_child }
 import ./weights { Tolerance, Weight }
 
@@ -93,6 +93,9 @@ pub fn Carcass.report(self, tolerance: Tolerance) -> Report {
   claim (result.verdict() is :unexplained)
     == any id in @plan.made { @account(id).is_unexplained(tolerance) }
 
+  // Whatever the rules above say, a balanced carcass has lost no more than its parents may in all.
+  claim if result.verdict() is :balanced { @is_all_there(tolerance) }
+
   // Each planned cut has one row, with its own readings, yields and balance. The lemma
   // `family_is_the_plan` shows that this list has each of them once.
   claim shows_all(result.rows, @plan.family(carcass_id).map(id => @entry(id)), tolerance)
@@ -123,6 +126,10 @@ pub fn Carcass.report(self, tolerance: Tolerance) -> Report {
 
   report = Report.of(piece, tolerance)
   proof rows_give_the_verdict(self, report.rows, tolerance)
+  prove if report.verdict() is :balanced { @is_all_there(tolerance) } by {
+    small_gaps_lose_little(self, report.totals, tolerance)
+  }
+
   report
 }
 
@@ -158,6 +165,32 @@ spec fn Carcass.is_output_weighed(self, id: CutId) -> Bool {
 spec fn Carcass.is_fully_weighed(self) -> Bool {
   every id in @plan.made {
     if id == carcass_id or @plan.is_finished(id) { @weight(id) is not none }
+  }
+}
+
+// Whether the finished cuts, trim and moisture come to the carcass's weight, give or take the
+// tolerance of each weighed parent. This uses no gap or output, in case those are defined wrongly.
+spec fn Carcass.is_all_there(self, tolerance: Tolerance) -> Bool {
+  weight = @weight(carcass_id) else return false
+  lost = weight.units - @plan.made.keys().sum(id => @found_at(id))
+  max(lost, -lost) * 10_000 <= @plan.made.keys().sum(id => @allowance(id, tolerance))
+}
+
+spec fn Carcass.found_at(self, id: CutId) -> Int {
+  if @plan.is_finished(id) {
+    @weight(id)?.units else 0
+  } else {
+    @trim(id).units + @moisture(id).units
+  }
+}
+
+// This is in ten-thousandths of a thousandth, so that a percentage needs no rounding.
+spec fn Carcass.allowance(self, id: CutId, tolerance: Tolerance) -> Int {
+  weight = @weight(id) else return 0
+  if @plan.is_finished(id) { return 0 }
+  match tolerance {
+    :weight(limit) => limit.units * 10_000
+    :percent(share) => share.units * weight.units
   }
 }
 

@@ -171,3 +171,54 @@ proof fn nothing_is_waiting(carcass: Carcass, id: CutId) {
     nothing_is_waiting(carcass, child)
   }
 }
+
+proof fn small_gaps_lose_little(carcass: Carcass, totals: Totals, tolerance: Tolerance) {
+  spec ids = carcass.plan.made.keys()
+
+  require carcass.is_fully_weighed()
+  require every id in carcass.plan.made { carcass.account(id).is_within(tolerance) }
+  require carcass.weight(carcass_id)?.units == totals.sum()
+  require every column: Column {
+    totals.get(column) == ids.sum(id => carcass.account(id).share(column, tolerance))
+  }
+
+  claim carcass.is_all_there(tolerance)
+
+  prove totals.sum() == all_shares(carcass, ids, tolerance) by {
+    prove totals.sum()
+      == totals.get(:cuts)
+        + totals.get(:trim)
+        + totals.get(:moisture)
+        + totals.get(:tolerated)
+        + totals.get(:waiting)
+        + totals.get(:missing)
+        + totals.get(:excess)
+  }
+
+  shares_are_near(carcass, ids, tolerance)
+}
+
+spec fn all_shares(carcass: Carcass, ids: [CutId], tolerance: Tolerance) -> Int {
+  ids.sum(id => carcass.account(id).share(:cuts, tolerance))
+    + ids.sum(id => carcass.account(id).share(:trim, tolerance))
+    + ids.sum(id => carcass.account(id).share(:moisture, tolerance))
+    + ids.sum(id => carcass.account(id).share(:tolerated, tolerance))
+    + ids.sum(id => carcass.account(id).share(:waiting, tolerance))
+    + ids.sum(id => carcass.account(id).share(:missing, tolerance))
+    + ids.sum(id => carcass.account(id).share(:excess, tolerance))
+}
+
+proof fn shares_are_near(carcass: Carcass, ids: [CutId], tolerance: Tolerance) {
+  require every id in ids { carcass.account(id).is_within(tolerance) }
+
+  spec lost = all_shares(carcass, ids, tolerance) - ids.sum(id => carcass.found_at(id))
+  claim max(lost, -lost) * 10_000 <= ids.sum(id => carcass.allowance(id, tolerance))
+
+  if ids.last() is some(last) {
+    shares_are_near(carcass, ids[..ids.size - 1], tolerance)
+    gap = carcass.account(last).gap()
+    prove max(gap, -gap) * 10_000 <= carcass.allowance(last, tolerance)
+    prove all_shares(carcass, ids, tolerance)
+      == all_shares(carcass, ids[..ids.size - 1], tolerance) + carcass.found_at(last) + gap
+  }
+}
