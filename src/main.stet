@@ -52,6 +52,18 @@ fn load_weights(take plan: Plan, weights: cli.File) -> Carcass {
 }
 
 fn run(command: Command) -> u8 {
+  // The exit code is README's for the report's verdict, at the tolerance that was asked for.
+  claim if succeeds and command is :report(_, _, _, options) {
+    any Carcass.report(_, tolerance) returned report {
+      tolerance == options.tolerance
+        and result == match report.verdict() {
+          :balanced => 0
+          :unexplained => 1
+          :waiting => 3
+        }
+    }
+  }
+
   match command {
     :check(cuts, plan) => {
       Console.print(printing.accepted(load_plan(cuts, plan)))

@@ -109,15 +109,47 @@ fn Plan.of(take tree: Tree, take made: Set<CutId>) -> Plan fails PlanError {
 
 // Returns the muscles and portions that end up in no finished cut.
 pub fn Plan.unused_meat(self) -> List<Text> {
+  claim result == @unused_before(@tree.portions.size)
+
   var used = Set<PortionId>()
-  for id in @made.difference(broken_down(@tree, @made)) { used.add_all(@tree.cuts[id].meat) }
+  finished = @made.difference(broken_down(@tree, @made))
+  for id in finished {
+    invariant every portion: PortionId {
+      used.has(portion)
+        == any done in finished { not _rest.has(done) and holds(@tree.cuts, done, portion) }
+    }
+
+    used.add_all(@tree.cuts[id].meat)
+  }
+
+  prove every portion: PortionId { used.has(portion) == @uses(portion) }
 
   var unused = List<Text>()
   for portion, name in @tree.portions {
+    invariant unused == @unused_before(portion)
+
     if not used.has(portion) { unused.push(name) }
   }
 
   unused
+}
+
+spec fn Plan.uses(self, portion: PortionId) -> Bool {
+  any id in @made { @is_finished(id) and holds(@tree.cuts, id, portion) }
+}
+
+// The names of the portions numbered below `end` that are in no finished cut.
+spec fn Plan.unused_before(self, end: PortionId) -> [Text] {
+  decreases end
+
+  if end == 0 { return [] }
+  last: PortionId = end - 1
+  earlier = @unused_before(last)
+  if not @uses(last) and @tree.portions.get(last) is some(name) {
+    earlier + [name]
+  } else {
+    earlier
+  }
 }
 
 internal spec fn Plan.is_finished(self, id: CutId) -> Bool {
