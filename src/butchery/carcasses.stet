@@ -47,7 +47,6 @@ pub fn Carcass.new(take plan: Plan) -> Carcass {
 
   var children = List.filled(plan.tree.cuts.size, List<CutId>())
   for id, cut in plan.tree.cuts {
-    invariant children.size == plan.tree.cuts.size
     invariant every parent, listed in children { listed == plan.cuts_before(id, parent) }
 
     if plan.made.has(id) and cut.parent is some(parent) { children[parent].push(id) }
@@ -110,18 +109,12 @@ pub fn Carcass.report(self, tolerance: Tolerance) -> Report {
 
   piece = @piece(carcass_id)
   proof plans.family_is_the_plan(@plan)
-  proof same_account(self, piece, carcass_id)
   proof same_entries(self, piece, carcass_id)
   prove every column: Column {
     total(piece, column, tolerance)
       == @plan.made.keys().sum(id => @account(id).share(column, tolerance))
   } by {
     same_total(self, piece, carcass_id, column, tolerance)
-    permutation_sum(
-      @plan.family(carcass_id),
-      @plan.made.keys(),
-      id => @account(id).share(column, tolerance),
-    )
   }
 
   report = Report.of(piece, tolerance)

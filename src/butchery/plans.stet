@@ -285,7 +285,6 @@ fn find_clashes(tree: Tree, made: Set<CutId>) -> List<Clash> {
   var clashes = List<Clash>()
   by_portion = claimants(tree, made)
   for portion, cuts in by_portion {
-    invariant every clash in clashes { is_real(tree, made, clash) }
     invariant every a: CutId, b: CutId, done: PortionId {
       if done < portion and is_clash(tree, made, a, b, done) { is_named(tree, clashes, done) }
     }

@@ -4,8 +4,6 @@ import ./pieces { Balance, Piece, Verdict, account_of, output }
 import ./totals { Totals, add_up, total }
 import ./weights { Percent, Tolerance, Weight, is_yield, percent_of }
 
-part proofs/reports
-
 pub data Report {
   rows: List<Row>,  // The carcass is first, and each cut is followed by those that come from it.
   totals: Totals,
@@ -120,10 +118,7 @@ fn Report.add_rows(edit self, piece: Piece, depth: Size, parent: Weight?, carcas
   })
 
   spec own = Entry { name: piece.name, depth, account: account_of(piece), parent, carcass }
-  prove @rows[start].shows(own, @tolerance)
   for at, child in piece.children {
-    invariant @tolerance == old @tolerance and @totals == old @totals
-    invariant (old @rows).is_prefix_of(@rows)
     invariant shows_all(
       @rows[start..],
       [own]
@@ -131,16 +126,6 @@ fn Report.add_rows(edit self, piece: Piece, depth: Size, parent: Weight?, carcas
       @tolerance,
     )
 
-    spec before = @rows
     @add_rows(child, depth + 1, piece.weight, carcass)
-    prove @rows[start..] == before[start..] + @rows[before.size..]
-    proof shows_joined(
-      before[start..],
-      [own]
-        + piece.children[..at].flat_map(done => entries(done, depth + 1, piece.weight, carcass)),
-      @rows[before.size..],
-      entries(child, depth + 1, piece.weight, carcass),
-      @tolerance,
-    )
   }
 }

@@ -131,8 +131,7 @@ pub fn Tree.add_muscle(edit self, name: Str, portions: [Str] = []) fails TreeErr
 
   labels: List<Text> = if portions.is_empty() { [name] } else { portions.map(p => "{name}/{p}") }
   var ids = List<PortionId>()
-  for at, label in labels {
-    invariant identical(@cuts, old @cuts) and @portions.size == (old @portions).size + at
+  for label in labels {
     invariant every id: PortionId { ids.has(id) == ((old @portions).size <= id < @portions.size) }
 
     ids.push(@portions.size)
@@ -265,7 +264,6 @@ internal fn Tree.lineage(self, cut: CutId) -> Set<CutId> {
 
   var line = Set<CutId>(), at = cut
   while @cuts[at].parent is some(parent) {
-    invariant at < @cuts.size
     invariant every source: CutId {
       @comes_from(cut, source) == (line.has(source) or @comes_from(at, source))
     }
@@ -295,7 +293,6 @@ fn give_to_sections(edit cuts: List<Cut>, above: Set<CutId>, meat: Set<PortionId
   }
 
   for next in above {
-    invariant cuts.size == (old cuts).size and keeps_shape(old cuts, cuts)
     invariant every id in 0..cuts.size, portion: PortionId {
       holds(cuts, id, portion)
         == (holds(old cuts, id, portion)

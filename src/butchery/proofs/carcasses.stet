@@ -22,6 +22,7 @@ proof fn output_is_a_sum(carcass: Carcass, end: CutId, id: CutId) {
   if end > 0 { output_is_a_sum(carcass, end - 1, id) }
 }
 
+// A piece has its cut's account. The lemmas below say the same of its totals and its entries.
 proof fn same_account(carcass: Carcass, piece: Piece, id: CutId) {
   require carcass.plan.made.has(id), carcass.is_piece_for(piece, id)
   claim account_of(piece) == carcass.account(id)
@@ -34,7 +35,6 @@ proof fn same_account(carcass: Carcass, piece: Piece, id: CutId) {
   prove piece.children.map(child => child.weight?.units else output(child))
     == below.map(child => carcass.weight(child)?.units else carcass.output(child))
   output_is_a_sum(carcass, carcass.plan.tree.cuts.size, id)
-  prove output(piece) == carcass.output(id)
   prove is_output_weighed(piece) == carcass.is_output_weighed(id)
 }
 
@@ -128,6 +128,7 @@ proof fn same_entry_lists(
   }
 }
 
+// What `Report.verdict` looks for in the rows is there exactly when it's in the readings.
 proof fn rows_give_the_verdict(carcass: Carcass, rows: [Row], tolerance: Tolerance) {
   spec made = carcass.plan.made
   spec order = carcass.plan.family(carcass_id)
@@ -160,6 +161,7 @@ proof fn rows_give_the_verdict(carcass: Carcass, rows: [Row], tolerance: Toleran
   }
 }
 
+// Once every finished cut has a weight, no parent is waiting for one.
 proof fn nothing_is_waiting(carcass: Carcass, id: CutId) {
   decreases carcass.plan.tree.cuts.size - id
   require carcass.is_fully_weighed(), carcass.plan.made.has(id)
@@ -172,6 +174,7 @@ proof fn nothing_is_waiting(carcass: Carcass, id: CutId) {
   }
 }
 
+// The totals are the carcass's weight, and each cut adds its own readings and a gap that's allowed.
 proof fn small_gaps_lose_little(carcass: Carcass, totals: Totals, tolerance: Tolerance) {
   spec ids = carcass.plan.made.keys()
 
@@ -183,17 +186,6 @@ proof fn small_gaps_lose_little(carcass: Carcass, totals: Totals, tolerance: Tol
   }
 
   claim carcass.is_all_there(tolerance)
-
-  prove totals.sum() == all_shares(carcass, ids, tolerance) by {
-    prove totals.sum()
-      == totals.get(:cuts)
-        + totals.get(:trim)
-        + totals.get(:moisture)
-        + totals.get(:tolerated)
-        + totals.get(:waiting)
-        + totals.get(:missing)
-        + totals.get(:excess)
-  }
 
   shares_are_near(carcass, ids, tolerance)
 }

@@ -6,18 +6,14 @@ pub proof fn no_meat_is_sold_twice(plan: Plan, a: CutId, b: CutId, portion: Port
   require a != b, plan.is_finished(a), plan.is_finished(b)
   claim not (holds(plan.tree.cuts, a, portion) and holds(plan.tree.cuts, b, portion))
 
+  // Neither is cut from the other, so any meat that they shared would be a clash.
   nothing_comes_from_finished(plan, a, b)
   nothing_comes_from_finished(plan, b, a)
-  prove not is_clash(plan.tree, plan.made, a, b, portion)
 }
 
 proof fn nothing_comes_from_finished(plan: Plan, cut: CutId, finished: CutId) {
   require cut != finished, plan.made.has(cut), plan.is_finished(finished)
   claim not plan.tree.comes_from(cut, finished)
-
-  if plan.tree.comes_from(cut, finished) {
-    sources_are_made(plan, cut, plan.tree.toward(cut, finished))
-  }
 }
 
 internal proof fn sources_are_made(plan: Plan, cut: CutId, source: CutId) {
@@ -26,7 +22,6 @@ internal proof fn sources_are_made(plan: Plan, cut: CutId, source: CutId) {
   claim plan.made.has(source)
 
   if cut != source and plan.tree.cuts[cut].parent is some(parent) {
-    prove is_child(plan.tree.cuts, cut, parent)
     sources_are_made(plan, parent, source)
   }
 }

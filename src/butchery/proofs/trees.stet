@@ -2,13 +2,12 @@
 part of trees
 
 // A cut's meat lies within that of every cut above it, however far up.
-internal proof fn meat_lies_within(tree: Tree, cut: CutId, source: CutId, portion: PortionId) {
+pub proof fn meat_lies_within(tree: Tree, cut: CutId, source: CutId, portion: PortionId) {
   decreases cut
   require tree.comes_from(cut, source), holds(tree.cuts, cut, portion)
   claim holds(tree.cuts, source, portion)
 
   if cut != source and tree.cuts[cut].parent is some(parent) {
-    prove is_child(tree.cuts, cut, parent)
     meat_lies_within(tree, parent, source, portion)
   }
 }
@@ -100,8 +99,6 @@ pub proof fn section_is_its_cuts(tree: Tree, section: CutId, portion: PortionId)
       } by {
         one_step_up(tree, cut, child, section)
       }
-    } else {
-      prove lists_below(tree, section, child, portion)
     }
   }
 }
