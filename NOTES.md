@@ -22,7 +22,7 @@
 - A section with no meat below it is refused in a cuts file, and can't be chosen through the library.
 - A refusal has one line for each portion that's fought over. If more than two rival cuts claim it, the last two in the tree are named.
 - An empty plan leaves the carcass whole, and naming a cut twice is the same as naming it once.
-- A weight is from 0 to 100,000,000, so that sums stay exact. A fourth decimal place is refused, and not rounded. A percentage tolerance is from 0 to 100, with up to two places.
+- A weight is from 0 to 100,000,000, so that sums stay exact. A digit other than 0 after the third decimal place is refused, and not rounded. A percentage tolerance is from 0 to 100, with up to two places.
 - A gap that equals the tolerance is within it.
 - A reading for a cut outside the plan is refused, and so is trim or moisture above 0 on a finished cut.
 - A weights file can't give the same reading twice, or have an unknown column. Through the library, a new reading replaces the old.

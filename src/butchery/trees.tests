@@ -13,6 +13,17 @@ test "a muscle stands for all its portions, and a section for all the meat below
   expect tree.meat_of("Side") == tree.portions
 }
 
+test "a portion's name stands only for that muscle's, even if the muscle is added after cuts" {
+  var tree = pork()
+  tree.add_muscle("head")
+  tree.add_muscle("shin", ["head", "rump"])
+  wanted = each("head", "rump", "shin/head", "shin/rump", "tenderloin/head")
+  tree.add_cut("Offcut", "Loin", [wanted])
+  expect tree.meat_of("Offcut") == [wanted]
+  expect tree.meat_of("Loin").has(wanted)
+  expect tree.meat_of("Side") == tree.portions
+}
+
 test "names match whatever their case and outer spaces" {
   var tree = pork()
   tree.add_cut("Médaillons", " LOIN", ["Tenderloin / Tail"])

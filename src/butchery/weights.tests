@@ -1,5 +1,6 @@
 test "a weight is never rounded, negative or huge" {
   expect read_weight("12.345") == 12.345
+  expect read_weight("12.3450") == 12.345
   expect read_weight("100000000") == 100_000_000
   expect read_weight(each("", "1.2345", "-1", "1,5", "2 kg", "100000000.001")) is none
 }
