@@ -13,6 +13,8 @@
 5. All of the carcass's weight is in the totals, and none of it twice.
 6. A cut that I haven't weighed is never guessed at or taken to weigh nothing, and skipping a primal's weight doesn't hide a gap.
 7. A cut's yield is its weight as a share of its own parent's, and of the carcass's.
+8. A cut's meat lies within that of every cut above it, and a section stands for all the meat below it and no other.
+9. A plan has the carcass, the cuts that I chose, the cuts that those come from, and no others.
 
 ## Other rules
 - A cut's name is unique in its whole tree. Names match whatever their case and outer spaces.

@@ -102,16 +102,33 @@ fn main() {
 `report.rows` has each cut's yields and balance, and `Tree.add_section` adds a section. `read_tree`, `read_plan` and `read_weights` take the text of the three files. [butchery.stet](src/butchery/butchery.stet) lists every public type.
 
 ## What's proved, and what's tested
-Proved, for every call that returns:
-- No two cuts in a plan claim the same portion, unless one is cut from the other.
-- A plan is only refused for a clash if it has one, and the two cuts that a clash names do both claim the meat that it names.
-- A weighed parent balances exactly when all that came from it is weighed and the gap is within the tolerance. Any larger gap is marked unexplained, unless an unweighed cut could fill it.
-- The totals add up to a weighed carcass's weight. Their cuts, trim and moisture are just the sums of those readings, and unexplained gaps are counted in full, without canceling out.
-- A percentage of two weights is right to the nearest hundredth.
+These are proved for every call that returns.
 
-Only tested:
-- Looking up names, and working out which portions a muscle or a section stands for.
-- Passing each reading to the right cut, each cut to the right row and yield, and the carcass's overall verdict. These and the clashes are compared with separate models on random trees.
-- Reading the files, the printed text and the exit codes. The built command is run on 100,000 cuts, and on 2,000 levels.
+**The tree**
+- A cut's meat lies within that of every cut above it, and the carcass holds all the meat. A section holds exactly what the cuts below it list.
+- A cut that's added goes below the parent that was named, with the meat that its list of names stands for. No other cut's meat changes, except a section's.
+- A cut's name finds that cut and no other.
+
+**A plan**
+- It holds the carcass, every chosen cut, the cuts that those come from, and no others.
+- No two of its cuts claim the same portion, unless one is cut from the other. No portion is in two finished cuts.
+- `Plan.new` only refuses an unknown name, a cut with no meat, or a real clash. A clash names two cuts that do both claim its meat, and all the meat that's fought over is named.
+- The unused meat is exactly what's in no finished cut.
+
+**A carcass and its report,** in terms of the readings that were recorded
+- `record` stores its reading and changes no other. It refuses exactly a cut that's unknown or outside the plan, and trim or moisture above 0 on a finished cut.
+- The verdict is `balanced` exactly when the carcass and every finished cut are weighed, and no weighed parent has a gap above the tolerance. It's `unexplained` exactly when one has a larger gap that no unweighed cut could fill.
+- In a balanced carcass, the finished cuts, trim and moisture differ from its weight by no more than its weighed parents' tolerances added together. At a tolerance of 0, they equal it.
+- Each planned cut has one row, with its own readings, gap and verdict. Its yields of its parent and of the carcass are right to the nearest hundredth of a percent.
+- Each of the seven totals holds just its own kind of reading or gap, so no gap is counted as moisture, and a loss doesn't cancel an unexplained excess. Together they equal a weighed carcass's weight.
+- Once `cutyield report` has made a report, it's at the tolerance in its options, and the exit code is 0, 1 or 3 as in the table above.
+
+**Only tested**
+- Which portions a name stands for when a cut lists it. A muscle's name is proved to stand for its portions when it's added, but not after later muscles are, and nothing is proved of a name like `loin eye/center`.
+- That a tree accepts every good muscle and cut, and refuses bad names.
+- How a balance's `parts` are split among cuts, trim and moisture, which the `UNEXPLAINED` lines print.
+- Reading the files and the options, the printed text, and the other exit codes. The proofs start from the tree, the names and the readings that the files were read as.
+
+Clashes, unused meat and whole reports are also compared with separate models on random trees, at tolerances that are weights and percentages. The built command is run on 100,000 cuts, and on 2,000 levels.
 
 Some indexes and sums are checked as the program runs. One that was out of range would stop it, and not give a wrong answer.
