@@ -1,3 +1,4 @@
+import ./plans { Clash }
 import ./samples { pork }
 
 const pork_file = """
@@ -35,6 +36,24 @@ test "a file gives the tree that the calls do, with tabs or from Windows too" {
 test "a plan names a cut on each line, and a # inside a name isn't a comment" {
   tree = read_tree("muscle a\nmuscle b\ncarcass C\n Rib #109: a\n Rib: b")
   expect read_plan(tree, "# Rib\n\n  rib #109 \n").unused_meat() == ["b"]
+}
+
+test "a name that starts with a number sign isn't a comment" {
+  tree = read_tree("muscle eye\ncarcass Side\n  #109 Rib roast: eye\n  Steaks: eye")
+  expect read_plan(tree, "#109 Rib roast\nSteaks") fails :clashes([
+    Clash { first: "#109 Rib roast", second: "Steaks", meat: "eye" },
+  ])
+}
+
+test "the cuts below such a name aren't given to the cut above it" {
+  tree = read_tree("muscle eye\ncarcass Side\n Roast: eye\n #112 Roll: eye\n  Steaks: eye")
+  expect read_plan(tree, "Roast\nSteaks") fails :clashes(_)
+}
+
+test "a plan can name any cut that was added through the library" {
+  var tree = pork()
+  tree.add_cut("#A roast", "Loin", ["eye"])
+  expect read_plan(tree, "#A roast\nSteaks") fails :clashes(_)
 }
 
 test "a comment ends at any kind of line ending, so that it can't hide a clash" {
