@@ -14,14 +14,16 @@ data Line { number: Int, indent: Str, text: Str }
 fn Line.error(self, take message: Text) -> FileError { FileError { line: @number, message } }
 
 // Only a whole line can be a comment, since cuts have names such as "Rib #109".
-fn content_lines(text: Str) -> List<Line> {
+fn Line.is_comment(self) -> Bool { @text.starts_with("#") }
+
+fn nonblank_lines(text: Str) -> List<Line> {
   // A lone CR ends a line too. Otherwise a comment could swallow a whole plan, clashes and all.
   all = text.lines().flat_map(line => line.split('\r').list())
 
   var lines = List<Line>()
   for at, line in all {
     content = unicode.trim(line)
-    if content.is_empty() or content.starts_with("#") { continue }
+    if content.is_empty() { continue }
     (indent, _) = line.cut_text(content)
     lines.push(Line { number: at + 1, indent, text: content })
   }
@@ -30,11 +32,19 @@ fn content_lines(text: Str) -> List<Line> {
 }
 
 internal fn read_plan(take tree: Tree, text: Str) -> Plan fails PlanError {
-  Plan.new(tree, content_lines(text).map(line => line.text))
+  // No line that names a cut is passed over, whatever it looks like.
+  claim if succeeds {
+    every line in nonblank_lines(text) {
+      if (old tree).find(line.text) is some(id) { result.made.has(id) }
+    }
+  }
+
+  chosen = nonblank_lines(text).filter(line => not line.is_comment())
+  Plan.new(tree, chosen.map(line => line.text))
 }
 
 internal fn read_tree(text: Str) -> Tree fails FileError {
-  lines = content_lines(text)
+  lines = nonblank_lines(text).filter(line => not line.is_comment())
   top = lines.find_where(line => line.indent.is_empty() and line.text.starts_with("carcass "))
     else fail FileError { line: 1, message: "the file has no \"carcass NAME\" line" }
 

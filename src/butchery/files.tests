@@ -56,6 +56,39 @@ test "a plan can name any cut that was added through the library" {
   expect read_plan(tree, "#A roast\nSteaks") fails :clashes(_)
 }
 
+// A butcher's name for a cut may have a catalog number at either end, or start like a keyword.
+fn numbered(style: u8, number: Int) -> Text {
+  names: List<Text> = [
+    "#{number}",
+    "#{number}A Rib",
+    "{number} Rib",
+    "Rib #{number}",
+    "Rib # {number}",
+    "muscle {number}",
+    "carcass {number}",
+  ]
+  names[Int(style) % names.size]
+}
+
+test "a file has every cut that was written in it, and no comment" (lines: List<(u8, u8, Bool)>) {
+  var tree = Tree.new("Side"), text = "muscle eye\ncarcass Side\n", open: List<Text> = ["Side"]
+  tree.add_muscle("eye")
+  for at, (style, level, has_comment) in lines {
+    open.truncate(1 + Int(level) % open.size)
+    name = numbered(style, at)
+    indent = " ".repeat(open.size)
+    if has_comment {
+      text += "{indent}# {name}: eye\n#{indent}{name}: eye\n#Rib: eye\n#\n"
+    }
+
+    text += "{indent}{name}: eye\n"
+    tree.add_cut(name, open[open.size - 1], ["eye"])
+    open.push(name)
+  }
+
+  expect read_tree(text) == tree
+}
+
 test "a comment ends at any kind of line ending, so that it can't hide a clash" {
   plan = "# Sunday\nRoast\nSteaks".replace("\n", each("\n", "\r\n", "\r"))
   expect read_plan(pork(), plan) fails :clashes(_)
