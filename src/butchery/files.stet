@@ -13,8 +13,12 @@ data Line { number: Int, indent: Str, text: Str }
 
 fn Line.error(self, take message: Text) -> FileError { FileError { line: @number, message } }
 
-// Only a whole line can be a comment, since cuts have names such as "Rib #109".
-fn Line.is_comment(self) -> Bool { @text.starts_with("#") }
+// Cuts have names such as "Rib #109" and "#109 Rib". So only a whole line can be a comment, and a
+// # before a digit doesn't start one.
+fn Line.is_comment(self) -> Bool {
+  rest = @text.strip_prefix("#") else return false
+  not (rest.char_list().first() is some(next) and unicode.is_digit(next))
+}
 
 fn nonblank_lines(text: Str) -> List<Line> {
   // A lone CR ends a line too. Otherwise a comment could swallow a whole plan, clashes and all.
@@ -39,7 +43,9 @@ internal fn read_plan(take tree: Tree, text: Str) -> Plan fails PlanError {
     }
   }
 
-  chosen = nonblank_lines(text).filter(line => not line.is_comment())
+  // A tree that was built by calls can have names that look like comments.
+  chosen =
+    nonblank_lines(text).filter(line => tree.find(line.text) is not none or not line.is_comment())
   Plan.new(tree, chosen.map(line => line.text))
 }
 
