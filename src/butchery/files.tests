@@ -95,6 +95,10 @@ test "a comment ends at any kind of line ending, so that it can't hide a clash" 
   expect read_tree(pork_file.replace("\n", "\r")) == pork()
 }
 
+test "a comment ends at a word processor's line break too" {
+  expect read_plan(pork(), "# Sunday\u{2028}Roast\nSteaks") fails :clashes(_)
+}
+
 test "a mistake is reported with its line" {
   expect problem("") == `line 1: the file has no "carcass NAME" line`
   expect problem("\nmussel a\ncarcass C") == `line 2: expected "muscle NAME" or "carcass NAME"`
