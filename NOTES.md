@@ -20,7 +20,7 @@
 - A cut's name is unique in its whole tree. Names match whatever their case and outer spaces.
 - A name can't be blank or have a control character. A muscle's or a portion's can't have a slash, a comma or a colon. In a cuts file, a cut's name ends at the first colon.
 - A line of a plan that's exactly a cut's name chooses that cut, even if it looks like a comment.
-- A line of a cuts file or a plan may end with LF, CR LF or a lone CR. A weights file with a lone CR is refused.
+- A line of a cuts file or a plan may end with LF, CR LF, a lone CR or any other of Unicode's line breaks. A weights file with a lone CR is refused.
 - Meat has to be declared before a cut uses it, so that a misspelling can't hide a clash.
 - A section with no meat below it is refused in a cuts file, and can't be chosen through the library.
 - A refusal has one line for each portion that's fought over. If more than two rival cuts claim it, the last two in the tree are named.

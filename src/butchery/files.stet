@@ -20,9 +20,15 @@ fn Line.is_comment(self) -> Bool {
   not (rest.char_list().first() is some(next) and unicode.is_digit(next))
 }
 
+// A line ends wherever an editor may show it ending. Otherwise a comment could swallow the cuts
+// that follow it, clashes and all.
+fn is_line_break(c: Char) -> Bool {
+  c is '\n' | '\u{b}' | '\u{c}' | '\r' | '\u{85}' | '\u{2028}' | '\u{2029}'
+}
+
 fn nonblank_lines(text: Str) -> List<Line> {
-  // A lone CR ends a line too. Otherwise a comment could swallow a whole plan, clashes and all.
-  all = text.lines().flat_map(line => line.split('\r').list())
+  // `lines` takes CR LF as one break, and drops a byte order mark.
+  all = text.lines().flat_map(line => unicode.split_where(line, is_line_break))
 
   var lines = List<Line>()
   for at, line in all {
