@@ -33,3 +33,10 @@ test "no reading is dropped or guessed at" {
     == `line 2: "-1" isn't a number from 0 to 100000000 with at most three decimal places`
   expect read_sheet("cut,weight\nLeg,1,5") fails FileError { line: 2, .. }
 }
+
+test "a bad header is reported on its own line, after any blank ones" {
+  header = each("Side,20", "cut,weight,moisure", "cut,weight,weight", "cut,weight,Weight")
+  blanks = each(0..3)
+  message = problem("\n".repeat(blanks) + header + "\nLeg,1") else "it was accepted"
+  expect message.cut(':').0 == "line {blanks + 1}"
+}
