@@ -19,13 +19,19 @@ fn record_rows(edit carcass: Carcass, text: Str) {
   var sheet = csv.named_reader(text, ',')
   sheet.rename_columns(name => unicode.name_key(name))
   if not sheet.names.has("cut") or not sheet.names.has("weight") {
-    fail FileError { line: 1, message: "expected a header, such as cut,weight,trim,moisture" }
+    fail FileError {
+      line: sheet.line,
+      message: "expected a header, such as cut,weight,trim,moisture",
+    }
   }
 
   // If a misspelled column were ignored, its readings would be lost.
   if sheet.names.first_where(name => name != "cut" and Measure.from_name(name) is none)
       is some(name) {
-    fail FileError { line: 1, message: "the column \"{name}\" isn't cut, weight, trim or moisture" }
+    fail FileError {
+      line: sheet.line,
+      message: "the column \"{name}\" isn't cut, weight, trim or moisture",
+    }
   }
 
   while sheet.next() {
