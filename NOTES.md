@@ -2,8 +2,13 @@
 
 ## Open questions about the spec
 - **Where does bone go?** The spec's sum has only cuts, trim and moisture. So bone is either recorded as trim, or given a cut of its own.
-- **Is the tolerance a weight or a share?** It may be either, and a share is of each parent's own weight. It applies to each parent separately, so small gaps can add up to more than it. The totals show them. If none is given, the weights have to match exactly.
-- **Is a plan that leaves meat unused wrong?** It's accepted, since that meat may be meant for trim, and the unused meat is listed.
+- **Is the tolerance a weight or a share?** It may be either, and a share is of each parent's own weight. It applies to each parent separately, so small gaps can add up to more than it: at 0.5, a side and two primals can lose 1.5 and balance. Each gap is on its parent's row, and the totals show their net. If none is given, the weights have to match exactly.
+- **Is a plan that leaves meat unused wrong?** It's accepted, since that meat may be meant for trim, and `check` lists the unused meat. `report` doesn't.
+- **Can a carcass balance if a primal wasn't weighed?** It can, and the primal's parts are then only checked against the weighed cut above it. That can miss a gap. README's example is flagged at 2%, but balances once the Loin's weight is left blank, and a loss in one unweighed primal can cancel an excess in another. The alternative is to wait until every parent is weighed.
+- **Do two sections that are left whole clash over meat that either could take?** They do, so the example's side can't be planned as just its four primals: Loin and Leg both claim the tenderloin's head. The alternative is to let a cuts file say which of them gets it.
+- **Is it a clash to choose a cut and one that's made from it?** No, the first is taken to be broken down. So a plan with Shoulder and Picnic is accepted, even if both were meant for sale. It also means that a cut that's indented too far, or whose parent is commented out, can become a child of its rival. The alternative is to let a plan name only finished cuts.
+- **Should a refusal name every rival?** It has one line for each portion that's fought over. If more than two cuts claim it, the last two in the tree are named, and the others show once those are settled.
+- **Is an empty plan a mistake?** It's accepted, and leaves the carcass whole, so `check` passes a plan file that was emptied by accident. The alternative is to have such a plan name the carcass.
 
 ## Rules that must always hold
 1. No plan has two cuts that claim the same meat, however far apart they sit in the tree, unless one is cut from the other.
@@ -11,7 +16,7 @@
 3. A parent balances only if it weighs what its cuts, trim and recorded moisture do, within my tolerance. Any larger gap, over or under, is flagged as unexplained.
 4. Moisture loss is only ever what I recorded. No gap is written off as moisture, or as trim.
 5. All of the carcass's weight is in the totals, and none of it twice.
-6. A cut that I haven't weighed is never guessed at or taken to weigh nothing, and skipping a primal's weight doesn't hide a gap.
+6. A cut that I haven't weighed is never guessed at or taken to weigh nothing, and the parts of an unweighed primal are still checked against the nearest weighed cut above it.
 7. A cut's yield is its weight as a share of its own parent's, and of the carcass's.
 8. A cut's meat lies within that of every cut above it, and a section stands for all the meat below it and no other.
 9. A plan has the carcass, the cuts that I chose, the cuts that those come from, and no others.
@@ -23,8 +28,7 @@
 - A line of a cuts file or a plan may end with LF, CR LF, a lone CR or any other of Unicode's line breaks. A weights file with a lone CR is refused.
 - Meat has to be declared before a cut uses it, so that a misspelling can't hide a clash.
 - A section with no meat below it is refused in a cuts file, and can't be chosen through the library.
-- A refusal has one line for each portion that's fought over. If more than two rival cuts claim it, the last two in the tree are named.
-- An empty plan leaves the carcass whole, and naming a cut twice is the same as naming it once.
+- Naming a cut twice in a plan is the same as naming it once.
 - A weight is from 0 to 100,000,000, so that sums stay exact. A digit other than 0 after the third decimal place is refused, and not rounded. A percentage tolerance is from 0 to 100, with up to two places.
 - A gap that equals the tolerance is within it.
 - A reading for a cut outside the plan is refused, and so is trim or moisture above 0 on a finished cut.

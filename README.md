@@ -43,6 +43,7 @@ Some weight is unexplained, at a tolerance of 0.50%.
 | 1 | The plan has a clash, or some weight is unexplained. |
 | 2 | A file or an option is wrong. |
 | 3 | Nothing is unexplained so far, but there's more to weigh. |
+| 101 | The output couldn't be written, as on a full disk. A report that has unexplained weight still exits with 1. |
 
 ## The files
 **The cuts** ([example](examples/pork.cuts)) are the muscles, with any portions after a colon, and then the carcass, with each cut indented below its parent.
@@ -70,7 +71,7 @@ carcass Pork side
 ## Partly weighed carcasses
 Leave a weight blank, or leave its row out. It's never guessed, and a yield that needs it shows as `-`.
 
-- If a cut was broken down without being weighed, like the Leg above, its cuts, trim and moisture are checked against the nearest weighed cut above it.
+- If a cut was broken down without being weighed, like the Leg above, its cuts, trim and moisture are checked against the nearest weighed cut above it, at that cut's tolerance. This can miss a gap that weighing it would have shown.
 - If a finished cut has no weight, that check is `waiting`, unless the other parts are already too heavy, which is flagged at once.
 - Trim or moisture that wasn't recorded explains nothing, so it shows up as a gap.
 

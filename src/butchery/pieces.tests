@@ -36,6 +36,12 @@ test "an unweighed primal is checked through its own parts" {
   expect judge(side(20, loin(none, 4, none))) == (:waiting, 5)
 }
 
+test "an unweighed primal has no tolerance of its own, so the carcass's applies" {
+  expect loin(10, 4, 4.85).balance(:percent(1))?.verdict == :unexplained
+  expect side(20, loin(none, 4, 4.85)).balance(:percent(1))?.verdict == :balanced
+  expect side(20, loin(none, 4, 4.799)).balance(:percent(1))?.verdict == :unexplained
+}
+
 test "a gap inside a weighed primal isn't blamed on the carcass too" {
   expect judge(side(20, loin(10, 4, each(3, none)))) == (:balanced, 0)
 }
