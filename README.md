@@ -115,20 +115,22 @@ These are proved for every call that returns.
 - No two of its cuts claim the same portion, unless one is cut from the other. No portion is in two finished cuts.
 - `Plan.new` only refuses an unknown name, a cut with no meat, or a real clash. A clash names two cuts that do both claim its meat, and all the meat that's fought over is named.
 - The unused meat is exactly what's in no finished cut.
+- If a plan file is accepted, every line that names a cut puts that cut in the plan. Where a line ends is only tested.
 
 **A carcass and its report,** in terms of the readings that were recorded
 - `record` stores its reading and changes no other. It refuses exactly a cut that's unknown or outside the plan, and trim or moisture above 0 on a finished cut.
 - The verdict is `balanced` exactly when the carcass and every finished cut are weighed, and no weighed parent has a gap above the tolerance. It's `unexplained` exactly when one has a larger gap that no unweighed cut could fill.
 - In a balanced carcass, the finished cuts, trim and moisture differ from its weight by no more than its weighed parents' tolerances added together. At a tolerance of 0, they equal it.
 - Each planned cut has one row, with its own readings, gap and verdict. Its yields of its parent and of the carcass are right to the nearest hundredth of a percent.
-- Each of the seven totals holds just its own kind of reading or gap, so no gap is counted as moisture, and a loss doesn't cancel an unexplained excess. Together they equal a weighed carcass's weight.
-- Once `cutyield report` has made a report, it's at the tolerance in its options, and the exit code is 0, 1 or 3 as in the table above.
+- There are seven totals: finished cuts, trim, moisture, gaps within tolerance, weight left for unweighed cuts, unexplained loss and unexplained excess. Each holds just its own kind of reading or gap, so no gap is counted as moisture, and a loss doesn't cancel an unexplained excess. Together they equal a weighed carcass's weight.
+- Once `cutyield report` has made a report, it's at the tolerance in its options, and the exit code is 0, 1 or 3 as in the table above, unless the output is lost.
 
 **Only tested**
-- Which portions a name stands for when a cut lists it. A muscle's name is proved to stand for its portions when it's added, but not after later muscles are, and nothing is proved of a name like `loin eye/center`.
+- Which portions a name stands for when a cut lists it. A muscle's name is proved to stand for its portions when it's added, but not after later muscles are, and nothing is proved of a name like `loin eye/center`. The same goes for the name that a portion has in a clash, or in the unused meat.
+- That adding a muscle leaves the earlier cuts as they were.
 - That a tree accepts every good muscle and cut, and refuses bad names.
 - How a balance's `parts` are split among cuts, trim and moisture, which the `UNEXPLAINED` lines print.
-- Reading the files and the options, the printed text, and the other exit codes. The proofs start from the tree, the names and the readings that the files were read as.
+- The rest of reading the files and the options, the printed text, and the other exit codes. The other proofs start from the tree, the names and the readings that the files were read as.
 
 Clashes, unused meat and whole reports are also compared with separate models on random trees, at tolerances that are weights and percentages. The built command is run on 100,000 cuts, and on 2,000 levels.
 
