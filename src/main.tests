@@ -1,4 +1,4 @@
-import server/scenarios { CommandResult, run_command, write_file }
+import server/scenarios { CommandResult, read_file, run_command, write_file }
 
 const examples = embed "../examples/"
 
@@ -8,6 +8,8 @@ fn with_examples(scene: fn()) {
     scene()
   })
 }
+
+fn example(name: Str) -> Text { read_file(name) else panic("there's no such example") }
 
 fn bad_input(message: Str) -> CommandResult {
   CommandResult { exit_code: 2, stderr: "cutyield: {message}\n" }
@@ -119,5 +121,124 @@ test "there's no report for a refused plan, a stray weight or a bad tolerance" w
     expect run_command("report pork.cuts steaks.plan stray")
       == bad_input(`stray: line 2: "Loin roast" isn't in the plan`)
     expect run_command("report pork.cuts steaks.plan side-17.csv -t 101%").exit_code == 2
+  })
+}
+
+const blank_loin = """
+  Cut                   Weight  Of parent  Of carcass   Trim  Moisture    Gap
+  Pork side             42.000          -     100.00%  1.900     0.600  0.750  balanced
+    Shoulder            10.400     24.76%      24.76%
+    Belly                6.100     14.52%      14.52%
+    Loin                     -          -           -  1.700     0.100
+      Rack               3.300          -       7.86%
+      Loin steaks        3.900          -       9.29%
+      Whole tenderloin   0.550          -       1.31%
+    Leg                      -          -           -  1.500     0.100
+      Ham                8.900          -      21.19%
+      Rump roast         2.200          -       5.24%
+
+  Finished cuts          35.350
+  Trim                    5.100
+  Moisture loss           0.800
+  Gaps within tolerance   0.750
+
+  Still to weigh: "Loin", "Leg"
+  Nothing is unexplained so far, at a tolerance of 2.00%.
+
+  """
+
+test "blanking the weight of a short loin doesn't clear the side" with scenarios {
+  with_examples(() => {
+    expect run_command("report pork.cuts steaks.plan side-17.csv --tolerance 2%").exit_code == 1
+    write_file("blank", example("side-17.csv").replace("Loin,10.2,", "Loin,,"))
+    expect run_command("report pork.cuts steaks.plan blank --tolerance 2%")
+      == CommandResult { exit_code: 3, stdout: blank_loin }
+  })
+}
+
+const side_cuts = """
+  muscle eye
+  muscle fillet
+  muscle ham
+  muscle rump
+
+  carcass Side
+    Loin
+      Roast: eye
+      Fillet: fillet
+    Leg
+      Ham: ham
+      Chump: rump
+        Chops: rump
+  """
+
+const side_plan = "Roast\nFillet\nHam\nChops\n"
+
+// Reports on a small side, given the rows of its weights file.
+fn report_on_side(rows: [Str], plan: Str = side_plan) -> CommandResult {
+  write_file("side.cuts", side_cuts)
+  write_file("side.plan", plan)
+  write_file("side.csv", "cut,weight,trim,moisture\n{rows.join("\n")}\n")
+  run_command("report side.cuts side.plan side.csv")
+}
+
+const blank_chump = """
+  Cut          Weight  Of parent  Of carcass   Trim  Moisture    Gap
+  Side         20.000          -     100.00%  0.500     0.500  0.000  balanced
+    Loin        8.000     40.00%      40.00%  1.000     0.000  0.000  balanced
+      Roast     6.000     75.00%      30.00%
+      Fillet    1.000     12.50%       5.00%
+    Leg        11.000     55.00%      55.00%  1.000     0.000  0.000  balanced
+      Ham       8.000     72.73%      40.00%
+      Chump         -          -           -  0.500     0.000
+        Chops   1.500          -       7.50%
+
+  Finished cuts  16.500
+  Trim            3.000
+  Moisture loss   0.500
+
+  Still to weigh: "Chump"
+  Nothing is unexplained so far, at a tolerance of 0.000.
+
+  """
+
+test "a side waits for a parent at any depth, though every row balances" with scenarios {
+  with_examples(() => {
+    expect report_on_side([
+      "Side,20,0.5,0.5", "Loin,8,1,", "Roast,6,,", "Fillet,1,,", "Leg,11,1,", "Ham,8,,",
+      "Chump,,0.5,", "Chops,1.5,,",
+    ]) == CommandResult { exit_code: 3, stdout: blank_chump }
+  })
+}
+
+const gap_below_blank_loin = """
+  Cut          Weight  Of parent  Of carcass   Trim  Moisture    Gap
+  Side         20.000          -     100.00%  0.500     0.500  1.000  unexplained
+    Loin            -          -           -  1.000     0.000
+      Roast     5.000          -      25.00%
+      Fillet    1.000          -       5.00%
+    Leg        11.000     55.00%      55.00%  1.000     0.000  0.000  balanced
+      Ham       8.000     72.73%      40.00%
+      Chump     2.000     18.18%      10.00%  0.500     0.000  0.000  balanced
+        Chops   1.500     75.00%       7.50%
+
+  Finished cuts     15.500
+  Trim               3.000
+  Moisture loss      0.500
+  Unexplained loss   1.000
+
+  UNEXPLAINED: 1.000 is missing from "Side", which weighed 20.000.
+    It gave 17.000 of cuts, 1.500 of trim and 0.500 of moisture loss.
+  Still to weigh: "Loin"
+  Some weight is unexplained, at a tolerance of 0.000.
+
+  """
+
+test "an unweighed primal is still to weigh when its parts leave a gap" with scenarios {
+  with_examples(() => {
+    expect report_on_side([
+      "Side,20,0.5,0.5", "Loin,,1,", "Roast,5,,", "Fillet,1,,", "Leg,11,1,", "Ham,8,,",
+      "Chump,2,0.5,", "Chops,1.5,,",
+    ]) == CommandResult { exit_code: 1, stdout: gap_below_blank_loin }
   })
 }
