@@ -270,13 +270,13 @@ fn checked_report(cuts: [ModelCut], tolerance: Tolerance) -> Report {
   rows = made.map(id => model_row(cuts, id, tolerance))
   expect report == Report { rows, totals: model_totals(rows), tolerance }
 
-  needed = made.filter(id => id == 0 or made_children(cuts, id).is_empty())
-  expect report.still_to_weigh() == needed.filter(id => cuts[id].weight is none).map(id => "{id}")
+  unweighed = made.filter(id => cuts[id].weight is none)
+  expect report.still_to_weigh() == unweighed.map(id => "{id}")
 
   seen = rows.filter_map(row => row.balance?.verdict)
   expect (report.verdict() == :unexplained) == seen.has(:unexplained)
   expect (report.verdict() == :balanced)
-    == (cuts[0].weight is not none and seen.all(verdict => verdict == :balanced))
+    == (unweighed.is_empty() and seen.all(verdict => verdict == :balanced))
 
   if cuts[0].weight is some(weight) {
     t = report.totals

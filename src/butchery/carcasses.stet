@@ -84,7 +84,7 @@ pub fn Carcass.recorded(self, cut: Str, measure: Measure) -> Weight? {
 
 // Reports on whatever has been recorded so far.
 pub fn Carcass.report(self, tolerance: Tolerance) -> Report {
-  // It's balanced exactly when all that has to be weighed is, and no gap is above the tolerance.
+  // It's balanced exactly when every planned cut is weighed, and no gap is above the tolerance.
   claim (result.verdict() is :balanced)
     == (@is_fully_weighed() and every id in @plan.made { @account(id).is_within(tolerance) })
 
@@ -99,6 +99,10 @@ pub fn Carcass.report(self, tolerance: Tolerance) -> Report {
   // `family_is_the_plan` shows that this list has each of them once.
   claim shows_all(result.rows, @plan.family(carcass_id).map(id => @entry(id)), tolerance)
   claim result.tolerance == tolerance
+
+  // Whatever the verdict, every row that has no weight is asked for, in order.
+  claim result.still_to_weigh()
+    == result.rows.filter(row => row.weight is none).map(row => row.name)
 
   // Each total is what the planned cuts add to it, and together they're the carcass's weight.
   claim every column: Column {
@@ -154,11 +158,8 @@ spec fn Carcass.is_output_weighed(self, id: CutId) -> Bool {
   }
 }
 
-// Whether the carcass and every finished cut have a weight.
 spec fn Carcass.is_fully_weighed(self) -> Bool {
-  every id in @plan.made {
-    if id == carcass_id or @plan.is_finished(id) { @weight(id) is not none }
-  }
+  every id in @plan.made { @weight(id) is not none }
 }
 
 // Whether the finished cuts, trim and moisture come to the carcass's weight, give or take the
