@@ -4,7 +4,6 @@
 - **Where does bone go?** The spec's sum has only cuts, trim and moisture. So bone is either recorded as trim, or given a cut of its own.
 - **Is the tolerance a weight or a share?** It may be either, and a share is of each parent's own weight. It applies to each parent separately, so small gaps can add up to more than it: at 0.5, a side and two primals can lose 1.5 and balance. Each gap is on its parent's row, and the totals show their net. If none is given, the weights have to match exactly.
 - **Is a plan that leaves meat unused wrong?** It's accepted, since that meat may be meant for trim, and `check` lists the unused meat. `report` doesn't.
-- **Can a carcass balance if a primal wasn't weighed?** It can, and the primal's parts are then only checked against the weighed cut above it. That can miss a gap. README's example is flagged at 2%, but balances once the Loin's weight is left blank, and a loss in one unweighed primal can cancel an excess in another. The alternative is to wait until every parent is weighed.
 - **Do two sections that are left whole clash over meat that either could take?** They do, so the example's side can't be planned as just its four primals: Loin and Leg both claim the tenderloin's head. The alternative is to let a cuts file say which of them gets it.
 - **Is it a clash to choose a cut and one that's made from it?** No, the first is taken to be broken down. So a plan with Shoulder and Picnic is accepted, even if both were meant for sale. It also means that a cut that's indented too far, or whose parent is commented out, can become a child of its rival. The alternative is to let a plan name only finished cuts.
 - **Should a refusal name every rival?** It has one line for each portion that's fought over. If more than two cuts claim it, the last two in the tree are named, and the others show once those are settled.
@@ -20,6 +19,7 @@
 7. A cut's yield is its weight as a share of its own parent's, and of the carcass's.
 8. A cut's meat lies within that of every cut above it, and a section stands for all the meat below it and no other.
 9. A plan has the carcass, the cuts that I chose, the cuts that those come from, and no others.
+10. Leaving any weight blank never gets me "All the weight is accounted for". A carcass is balanced only once every cut in its plan is weighed, at any depth, and each one that isn't is listed as still to weigh.
 
 ## Other rules
 - A cut's name is unique in its whole tree. Names match whatever their case and outer spaces.

@@ -32,6 +32,7 @@ Unexplained loss        0.650
 
 UNEXPLAINED: 0.650 is missing from "Loin", which weighed 10.200.
   It gave 7.750 of cuts, 1.700 of trim and 0.100 of moisture loss.
+Still to weigh: "Leg"
 Some weight is unexplained, at a tolerance of 0.50%.
 ```
 
@@ -71,7 +72,8 @@ carcass Pork side
 ## Partly weighed carcasses
 Leave a weight blank, or leave its row out. It's never guessed, and a yield that needs it shows as `-`.
 
-- If a cut was broken down without being weighed, like the Leg above, its cuts, trim and moisture are checked against the nearest weighed cut above it, at that cut's tolerance. This can miss a gap that weighing it would have shown.
+- A carcass is balanced only once every cut in its plan is weighed, including those that are broken down. Until then it's waiting, unless something is unexplained. Either way, `Still to weigh` names each unweighed cut.
+- If a cut was broken down without being weighed, like the Leg above, its cuts, trim and moisture are checked against the nearest weighed cut above it, at that cut's tolerance. That can miss a gap that weighing it would show, so the carcass waits even if every row is `balanced`.
 - If a finished cut has no weight, that check is `waiting`, unless the other parts are already too heavy, which is flagged at once.
 - Trim or moisture that wasn't recorded explains nothing, so it shows up as a gap.
 
@@ -119,8 +121,9 @@ These are proved for every call that returns.
 
 **A carcass and its report,** in terms of the readings that were recorded
 - `record` stores its reading and changes no other. It refuses exactly a cut that's unknown or outside the plan, and trim or moisture above 0 on a finished cut.
-- The verdict is `balanced` exactly when the carcass and every finished cut are weighed, and no weighed parent has a gap above the tolerance. It's `unexplained` exactly when one has a larger gap that no unweighed cut could fill.
-- In a balanced carcass, the finished cuts, trim and moisture differ from its weight by no more than its weighed parents' tolerances added together. At a tolerance of 0, they equal it.
+- The verdict is `balanced` exactly when every cut in the plan is weighed, and no parent has a gap above the tolerance. It's `unexplained` exactly when a weighed parent has a larger gap that no unweighed cut could fill.
+- `still_to_weigh` names every planned cut that has no weight, in the order of the rows, whatever the verdict.
+- In a balanced carcass, the finished cuts, trim and moisture differ from its weight by no more than its parents' tolerances added together. At a tolerance of 0, they equal it.
 - Each planned cut has one row, with its own readings, gap and verdict. Its yields of its parent and of the carcass are right to the nearest hundredth of a percent.
 - There are seven totals: finished cuts, trim, moisture, gaps within tolerance, weight left for unweighed cuts, unexplained loss and unexplained excess. Each holds just its own kind of reading or gap, so no gap is counted as moisture, and a loss doesn't cancel an unexplained excess. Together they equal a weighed carcass's weight.
 - Once `cutyield report` has made a report, it's at the tolerance in its options, and the exit code is 0, 1 or 3 as in the table above, unless the output is lost.

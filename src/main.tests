@@ -71,6 +71,7 @@ const side_17 = """
 
   UNEXPLAINED: 0.650 is missing from "Loin", which weighed 10.200.
     It gave 7.750 of cuts, 1.700 of trim and 0.100 of moisture loss.
+  Still to weigh: "Leg"
   Some weight is unexplained, at a tolerance of 0.50%.
 
   """
@@ -85,7 +86,11 @@ test "report shows yields, totals and the gap in the loin" with scenarios {
 test "report only succeeds if the tolerance covers every gap" with scenarios {
   with_examples(() => {
     expect run_command("report pork.cuts steaks.plan side-17.csv -t 0.649").exit_code == 1
-    covered = run_command("report pork.cuts steaks.plan side-17.csv -t 0.65")
+    expect run_command("report pork.cuts steaks.plan side-17.csv -t 0.65").exit_code == 3
+
+    write_file("weighed", example("side-17.csv").replace("Leg,,", "Leg,12.7,"))
+    expect run_command("report pork.cuts steaks.plan weighed -t 0.649").exit_code == 1
+    covered = run_command("report pork.cuts steaks.plan weighed -t 0.65")
     expect covered.exit_code == 0
     expect covered.stdout.ends_with(
       "\n\nAll the weight is accounted for, at a tolerance of 0.650.\n"

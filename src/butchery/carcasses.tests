@@ -28,15 +28,15 @@ test "each planned cut has a yield of its parent and of the carcass" {
   expect report.verdict() == :balanced
 }
 
-test "a primal needn't be weighed, and its weight isn't guessed" {
+test "an unweighed primal is waited for, and its weight isn't guessed" {
   report = weighed(except: "Loin").report(:weight(0))
   expect report.rows.map(row => row.of_parent) == [none, none, none, none, 40]
   expect report.rows.map(row => row.of_carcass) == [100, none, 20, 25, 40]
-  expect report.verdict() == :balanced
+  expect report.verdict() == :waiting
 }
 
-test "the carcass and every finished cut have to be weighed" {
-  cut = each("Side", "Rack", "Leg")
+test "every cut in the plan has to be weighed" {
+  cut = each("Side", "Loin", "Rack", "Leg")
   report = weighed(except: cut).report(:percent(100))
   expect report.verdict() == :waiting and report.still_to_weigh() == [cut]
 }

@@ -70,20 +70,16 @@ internal fn Report.of(carcass: Piece, tolerance: Tolerance) -> Report {
   report
 }
 
-// Returns the cuts that have to be weighed before the carcass can balance. Those between the
-// carcass and its finished cuts needn't be.
+// Returns the planned cuts that have no weight, in the order of the rows. The carcass can't balance
+// until they all have one, since a gap in an unweighed primal could be missed.
 pub fn Report.still_to_weigh(self) -> List<Text> {
   claim result == @rows.filter(row => row.needs_weighing()).map(row => row.name)
   claim result.is_empty() == every row in @rows { not row.needs_weighing() }
 
-  @rows
-    .filter(row => row.weight is none and (row.is_finished or row.depth == 0))
-    .map(row => row.name)
+  @rows.filter(row => row.weight is none).map(row => row.name)
 }
 
-internal spec fn Row.needs_weighing(self) -> Bool {
-  @weight is none and (@is_finished or @depth == 0)
-}
+internal spec fn Row.needs_weighing(self) -> Bool { @weight is none }
 
 internal spec fn Row.is_flagged(self) -> Bool {
   @balance is some(balance) and balance.verdict is :unexplained

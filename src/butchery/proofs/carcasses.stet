@@ -146,31 +146,18 @@ proof fn rows_give_the_verdict(carcass: Carcass, rows: [Row], tolerance: Toleran
   prove every at, id in order {
     made.has(id)
       and rows[at].is_flagged() == carcass.account(id).is_unexplained(tolerance)
-      and rows[at].needs_weighing()
-        == (carcass.weight(id) is none and (id == carcass_id or carcass.plan.is_finished(id)))
+      and rows[at].needs_weighing() == (carcass.weight(id) is none)
   } by {
     prove rows[at].shows(carcass.entry(id), tolerance)
   }
 
+  // Once every cut has a weight, no parent is waiting for one.
   if carcass.is_fully_weighed() {
     prove every id in made {
       carcass.plan.is_finished(id) or carcass.is_output_weighed(id)
     } by {
-      nothing_is_waiting(carcass, id)
+      prove every child in carcass.plan.cuts_from(id) { carcass.weight(child) is not none }
     }
-  }
-}
-
-// Once every finished cut has a weight, no parent is waiting for one.
-proof fn nothing_is_waiting(carcass: Carcass, id: CutId) {
-  decreases carcass.plan.tree.cuts.size - id
-  require carcass.is_fully_weighed(), carcass.plan.made.has(id)
-  claim carcass.plan.is_finished(id) or carcass.is_output_weighed(id)
-
-  prove every child in carcass.plan.cuts_from(id) {
-    carcass.weight(child) is not none or carcass.is_output_weighed(child)
-  } by {
-    nothing_is_waiting(carcass, child)
   }
 }
 
