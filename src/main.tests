@@ -247,3 +247,29 @@ test "an unweighed primal is still to weigh when its parts leave a gap" with sce
     ]) == CommandResult { exit_code: 1, stdout: gap_below_blank_loin }
   })
 }
+
+test "both commands refuse a plan file that names no cut" with scenarios {
+  with_examples(() => {
+    refused = bad_input("side.plan: the plan names no cut")
+    expect report_on_side(["Side,20,,"], plan: each("", "# Sunday\n\n# Roast\n")) == refused
+    expect run_command("check side.cuts side.plan") == refused
+  })
+}
+
+const whole_side = """
+  Cut   Weight  Of parent  Of carcass  Trim  Moisture  Gap
+  Side  20.000          -     100.00%
+
+  Finished cuts  20.000
+  Trim            0.000
+  Moisture loss   0.000
+
+  All the weight is accounted for, at a tolerance of 0.000.
+
+  """
+
+test "a plan file that names the carcass leaves it whole" with scenarios {
+  with_examples(() => {
+    expect report_on_side(["Side,20,,"], plan: "Side\n") == CommandResult { stdout: whole_side }
+  })
+}
