@@ -49,6 +49,11 @@ internal fn read_plan(take tree: Tree, text: Str) -> Plan fails PlanError {
     }
   }
 
+  // Every plan was asked for by some line, even one that leaves the carcass whole.
+  claim if succeeds {
+    any line in nonblank_lines(text) { (old tree).find(line.text) is not none }
+  }
+
   // A tree that was built by calls can have names that look like comments.
   chosen =
     nonblank_lines(text).filter(line => tree.find(line.text) is not none or not line.is_comment())
