@@ -7,7 +7,6 @@
 - **Do two sections that are left whole clash over meat that either could take?** They do, so the example's side can't be planned as just its four primals: Loin and Leg both claim the tenderloin's head. The alternative is to let a cuts file say which of them gets it.
 - **Is it a clash to choose a cut and one that's made from it?** No, the first is taken to be broken down. So a plan with Shoulder and Picnic is accepted, even if both were meant for sale. It also means that a cut that's indented too far, or whose parent is commented out, can become a child of its rival. The alternative is to let a plan name only finished cuts.
 - **Should a refusal name every rival?** It has one line for each portion that's fought over. If more than two cuts claim it, the last two in the tree are named, and the others show once those are settled.
-- **Is an empty plan a mistake?** It's accepted, and leaves the carcass whole, so `check` passes a plan file that was emptied by accident. The alternative is to have such a plan name the carcass.
 
 ## Rules that must always hold
 1. No plan has two cuts that claim the same meat, however far apart they sit in the tree, unless one is cut from the other.
@@ -28,6 +27,7 @@
 - A line of a cuts file or a plan may end with LF, CR LF, a lone CR or any other of Unicode's line breaks. A weights file with a lone CR is refused.
 - Meat has to be declared before a cut uses it, so that a misspelling can't hide a clash.
 - A section with no meat below it is refused in a cuts file, and can't be chosen through the library.
+- A plan file that names no cut is refused, by both commands and by `read_plan`. `Plan.new` takes an empty list, and leaves the carcass whole.
 - Naming a cut twice in a plan is the same as naming it once.
 - A weight is from 0 to 100,000,000, so that sums stay exact. A digit other than 0 after the third decimal place is refused, and not rounded. A percentage tolerance is from 0 to 100, with up to two places.
 - A gap that equals the tolerance is within it.

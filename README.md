@@ -65,7 +65,7 @@ carcass Pork side
 - A cut with no colon, like this Loin, is a *section*. Broken down, it claims only what its chosen cuts do. Left whole, it claims all the meat below it. Use sections for primals whose boundary depends on the plan.
 - A line that starts with `#` is a comment, here and in a plan, unless a digit comes next. `#109 Rib roast` is a cut's name.
 
-**A plan** ([example](examples/steaks.plan)) names a cut on each line. The cuts that those come from are included for you.
+**A plan** ([example](examples/steaks.plan)) names a cut on each line. The cuts that those come from are included for you. A file that names no cut is refused, so to leave a carcass whole, name the carcass.
 
 **The weights** of one carcass ([example](examples/side-17.csv)) are CSV, with the columns `cut` and `weight`, and optionally `trim` and `moisture`. Trim and moisture go on the row of the cut that was broken down. Use any one unit throughout, with up to three decimal places.
 
@@ -117,7 +117,7 @@ These are proved for every call that returns.
 - No two of its cuts claim the same portion, unless one is cut from the other. No portion is in two finished cuts.
 - `Plan.new` only refuses an unknown name, a cut with no meat, or a real clash. A clash names two cuts that do both claim its meat, and all the meat that's fought over is named.
 - The unused meat is exactly what's in no finished cut.
-- If a plan file is accepted, every line that names a cut puts that cut in the plan. Where a line ends is only tested.
+- If a plan file is accepted, some line names a cut, and every line that does puts that cut in the plan. It's refused as naming no cut exactly when it has only blank lines and comments. Where a line ends, and which lines are blank or comments, is only tested.
 
 **A carcass and its report,** in terms of the readings that were recorded
 - `record` stores its reading and changes no other. It refuses exactly a cut that's unknown or outside the plan, and trim or moisture above 0 on a finished cut.

@@ -42,7 +42,7 @@ pub type FileError = files.FileError
 // Reads a cuts file, which lists the muscles, and then the carcass with its cuts indented below it.
 pub fn read_tree(text: Str) -> Tree fails FileError { files.read_tree(text) }
 
-// Reads a plan file, which names a cut on each line.
+// Reads a plan file, which names a cut on each line, and has to name at least one.
 pub fn read_plan(take tree: Tree, text: Str) -> Plan fails PlanError { files.read_plan(tree, text) }
 
 // Reads CSV that has the columns cut and weight, and perhaps trim and moisture.

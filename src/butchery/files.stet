@@ -54,9 +54,15 @@ internal fn read_plan(take tree: Tree, text: Str) -> Plan fails PlanError {
     any line in nonblank_lines(text) { (old tree).find(line.text) is not none }
   }
 
+  // It's refused as empty exactly when it has only blank lines and comments.
+  claim (fails :no_cut) == every line in nonblank_lines(text) {
+    line.is_comment() and (old tree).find(line.text) is none
+  }
+
   // A tree that was built by calls can have names that look like comments.
   chosen =
     nonblank_lines(text).filter(line => tree.find(line.text) is not none or not line.is_comment())
+  if chosen.is_empty() { fail :no_cut }
   Plan.new(tree, chosen.map(line => line.text))
 }
 

@@ -38,6 +38,12 @@ test "a plan names a cut on each line, and a # inside a name isn't a comment" {
   expect read_plan(tree, "# Rib\n\n  rib #109 \n").unused_meat() == ["b"]
 }
 
+test "a plan file has to name a cut, though a list of names needn't" {
+  text = each("", "\u{feff}", "\n \t\r\n\u{a0}\u{2028}", "# Sunday\n\n  #Roast\n#")
+  expect read_plan(pork(), text) fails :no_cut
+  expect read_plan(pork(), "{text}\nside") == Plan.new(pork(), [])
+}
+
 test "a name that starts with a number sign isn't a comment" {
   tree = read_tree("muscle eye\ncarcass Side\n  #109 Rib roast: eye\n  Steaks: eye")
   expect read_plan(tree, "#109 Rib roast\nSteaks") fails :clashes([
@@ -54,6 +60,7 @@ test "a plan can name any cut that was added through the library" {
   var tree = pork()
   tree.add_cut("#A roast", "Loin", ["eye"])
   expect read_plan(tree, "#A roast\nSteaks") fails :clashes(_)
+  expect read_plan(tree, "#A roast") == Plan.new(tree, ["#A roast"])
 }
 
 // A butcher's name for a cut may have a catalog number at either end, or start like a keyword.

@@ -20,6 +20,7 @@ pub Clash is Shown {
 pub type PlanError =
   | unknown_cut(Text)
   | empty_section(Text)
+  | no_cut  // Only a plan file is refused for this, since it may have been emptied by accident.
   | clashes(List<Clash>)  // There's one for each portion that's claimed more than once.
 
 pub PlanError is Shown {
@@ -27,6 +28,7 @@ pub PlanError is Shown {
     match self {
       :unknown_cut(name) => "there is no cut called \"{name}\""
       :empty_section(name) => "\"{name}\" uses no meat, and nor does any cut below it"
+      :no_cut => "the plan names no cut"
       :clashes(clashes) => "the plan is refused:" + clashes.map(clash => "\n  {clash}").join("")
     }
   }
@@ -40,6 +42,7 @@ pub fn Plan.new(take tree: Tree, chosen: [Str]) -> Plan fails PlanError {
   }
 
   // It's only refused for a fault in what was chosen.
+  claim never (fails :no_cut)
   claim if fails :unknown_cut(name) { chosen.has(name) and (old tree).find(name) is none }
   claim if fails :empty_section(name) {
     any wanted in chosen {
