@@ -44,6 +44,11 @@ test "a plan file has to name a cut, though a list of names needn't" {
   expect read_plan(pork(), "{text}\nside") == Plan.new(pork(), [])
 }
 
+test "a carcass can be left whole even if it has no muscles listed" {
+  tree = read_tree("carcass Hen")
+  expect read_plan(tree, "Hen") == Plan.new(tree, [])
+}
+
 test "a name that starts with a number sign isn't a comment" {
   tree = read_tree("muscle eye\ncarcass Side\n  #109 Rib roast: eye\n  Steaks: eye")
   expect read_plan(tree, "#109 Rib roast\nSteaks") fails :clashes([
