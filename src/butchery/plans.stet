@@ -47,6 +47,7 @@ pub fn Plan.new(take tree: Tree, chosen: [Str]) -> Plan fails PlanError {
   claim if fails :empty_section(name) {
     any wanted in chosen {
       (old tree).find(wanted) is some(id)
+        and id != carcass_id
         and (old tree).cuts[id].name == name
         and (old tree).cuts[id].meat.is_empty()
     }
