@@ -28,6 +28,7 @@
 - Meat has to be declared before a cut uses it, so that a misspelling can't hide a clash.
 - A section with no meat below it is refused in a cuts file, and can't be chosen through the library.
 - A plan file that names no cut is refused, by both commands and by `read_plan`. `Plan.new` takes an empty list, and leaves the carcass whole.
+- A plan can always name the carcass, even if no muscle is declared.
 - Naming a cut twice in a plan is the same as naming it once.
 - A weight is from 0 to 100,000,000, so that sums stay exact. A digit other than 0 after the third decimal place is refused, and not rounded. A percentage tolerance is from 0 to 100, with up to two places.
 - A gap that equals the tolerance is within it.

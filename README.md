@@ -115,7 +115,7 @@ These are proved for every call that returns.
 **A plan**
 - It holds the carcass, every chosen cut, the cuts that those come from, and no others.
 - No two of its cuts claim the same portion, unless one is cut from the other. No portion is in two finished cuts.
-- `Plan.new` only refuses an unknown name, a cut with no meat, or a real clash. A clash names two cuts that do both claim its meat, and all the meat that's fought over is named.
+- `Plan.new` only refuses an unknown name, a cut below the carcass that has no meat, or a real clash. A clash names two cuts that do both claim its meat, and all the meat that's fought over is named.
 - The unused meat is exactly what's in no finished cut.
 - If a plan file is accepted, some line names a cut, and every line that does puts that cut in the plan. It's refused as naming no cut exactly when it has only blank lines and comments. Where a line ends, and which lines are blank or comments, is only tested.
 

@@ -75,7 +75,10 @@ pub fn Plan.new(take tree: Tree, chosen: [Str]) -> Plan fails PlanError {
     id = tree.find(name) else fail :unknown_cut(name)
 
     // This is most likely a cut whose meat was left out, which could never clash.
-    if tree.cuts[id].meat.is_empty() { fail :empty_section(tree.cuts[id].name) }
+    if id != carcass_id and tree.cuts[id].meat.is_empty() {
+      fail :empty_section(tree.cuts[id].name)
+    }
+
     ids.push(id)
   }
 
