@@ -127,13 +127,14 @@ These are proved for every call that returns.
 - Each planned cut has one row, with its own readings, gap and verdict. Its yields of its parent and of the carcass are right to the nearest hundredth of a percent.
 - There are seven totals: finished cuts, trim, moisture, gaps within tolerance, weight left for unweighed cuts, unexplained loss and unexplained excess. Each holds just its own kind of reading or gap, so no gap is counted as moisture, and a loss doesn't cancel an unexplained excess. Together they equal a weighed carcass's weight.
 - Once `cutyield report` has made a report, it's at the tolerance in its options, and the exit code is 0, 1 or 3 as in the table above, unless the output is lost.
+- The report's text has the `UNEXPLAINED` lines of every flagged parent. Their wording is only tested.
 
 **Only tested**
 - Which portions a name stands for when a cut lists it. A muscle's name is proved to stand for its portions when it's added, but not after later muscles are, and nothing is proved of a name like `loin eye/center`. The same goes for the name that a portion has in a clash, or in the unused meat.
 - That adding a muscle leaves the earlier cuts as they were.
 - That a tree accepts every good muscle and cut, and refuses bad names.
 - How a balance's `parts` are split among cuts, trim and moisture, which the `UNEXPLAINED` lines print.
-- The rest of reading the files and the options, the printed text, and the other exit codes. The other proofs start from the tree, the names and the readings that the files were read as.
+- The rest of reading the files and the options, the rest of the printed text, and the other exit codes. The other proofs start from the tree, the names and the readings that the files were read as.
 
 Clashes, unused meat and whole reports are also compared with separate models on random trees, at tolerances that are weights and percentages. The built command is run on 100,000 cuts, and on 2,000 levels.
 

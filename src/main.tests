@@ -273,3 +273,37 @@ test "a plan file that names the carcass leaves it whole" with scenarios {
     expect report_on_side(["Side,20,,"], plan: "Side\n") == CommandResult { stdout: whole_side }
   })
 }
+
+const short_loin_and_heavy_leg = """
+  Cut          Weight  Of parent  Of carcass   Trim  Moisture     Gap
+  Side         20.000          -     100.00%  0.500     0.500   0.000  balanced
+    Loin        8.000     40.00%      40.00%  1.000     0.000   1.000  unexplained
+      Roast     5.000     62.50%      25.00%
+      Fillet    1.000     12.50%       5.00%
+    Leg        11.000     55.00%      55.00%  1.000     0.000  -1.000  unexplained
+      Ham       9.000     81.82%      45.00%
+      Chump     2.000     18.18%      10.00%  0.500     0.000   0.000  balanced
+        Chops   1.500     75.00%       7.50%
+
+  Finished cuts       16.500
+  Trim                 3.000
+  Moisture loss        0.500
+  Unexplained loss     1.000
+  Unexplained excess  -1.000
+
+  UNEXPLAINED: 1.000 is missing from "Loin", which weighed 8.000.
+    It gave 6.000 of cuts, 1.000 of trim and 0.000 of moisture loss.
+  UNEXPLAINED: 1.000 too much came out of "Leg", which weighed 11.000.
+    It gave 11.000 of cuts, 1.000 of trim and 0.000 of moisture loss.
+  Some weight is unexplained, at a tolerance of 0.000.
+
+  """
+
+test "every flagged parent gets its UNEXPLAINED lines" with scenarios {
+  with_examples(() => {
+    expect report_on_side([
+      "Side,20,0.5,0.5", "Loin,8,1,", "Roast,5,,", "Fillet,1,,", "Leg,11,1,", "Ham,9,,",
+      "Chump,2,0.5,", "Chops,1.5,,",
+    ]) == CommandResult { exit_code: 1, stdout: short_loin_and_heavy_leg }
+  })
+}

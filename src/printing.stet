@@ -60,8 +60,21 @@ fn totals_table(totals: Totals) -> Text {
 }
 
 fn findings(report: Report) -> Text {
+  // Every gap that's flagged is spelled out.
+  claim every row in report.rows {
+    if row.balance is some(balance) and balance.verdict is :unexplained {
+      result.contains(unexplained(row.name, balance))
+    }
+  }
+
   var lines = List<Text>()
-  for row in report.rows {
+  for at, row in report.rows {
+    invariant every done in report.rows[..at] {
+      if done.balance is some(balance) and balance.verdict is :unexplained {
+        lines.has(unexplained(done.name, balance))
+      }
+    }
+
     if row.balance is some(balance) and balance.verdict is :unexplained {
       lines.push(unexplained(row.name, balance))
     }
@@ -77,7 +90,14 @@ fn findings(report: Report) -> Text {
   }
 
   lines.push("{conclusion}, at a tolerance of {report.tolerance}.")
+  proof joining_keeps_lines(lines)
   lines.join("\n")
+}
+
+proof fn joining_keeps_lines(lines: [Text]) {
+  claim every line in lines { lines.join("\n").contains(line) }
+
+  if lines.size > 1 { joining_keeps_lines(lines[..lines.size - 1]) }
 }
 
 fn unexplained(name: Str, balance: Balance) -> Text {
