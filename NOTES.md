@@ -19,7 +19,7 @@
 8. A cut's meat lies within that of every cut above it, and a section stands for all the meat below it and no other.
 9. A plan has the carcass, the cuts that I chose, the cuts that those come from, and no others.
 10. Leaving any weight blank never gets me "All the weight is accounted for". A carcass is balanced only once every cut in its plan is weighed, at any depth, and each one that isn't is listed as still to weigh.
-11. Every gap that's flagged is spelled out.
+11. Every gap that's flagged is spelled out, and the closing line and the exit code agree.
 
 ## Other rules
 - A cut's name is unique in its whole tree. Names match whatever their case and outer spaces.

@@ -127,7 +127,7 @@ These are proved for every call that returns.
 - Each planned cut has one row, with its own readings, gap and verdict. Its yields of its parent and of the carcass are right to the nearest hundredth of a percent.
 - There are seven totals: finished cuts, trim, moisture, gaps within tolerance, weight left for unweighed cuts, unexplained loss and unexplained excess. Each holds just its own kind of reading or gap, so no gap is counted as moisture, and a loss doesn't cancel an unexplained excess. Together they equal a weighed carcass's weight.
 - Once `cutyield report` has made a report, it's at the tolerance in its options, and the exit code is 0, 1 or 3 as in the table above, unless the output is lost.
-- The report's text has the `UNEXPLAINED` lines of every flagged parent. Their wording is only tested.
+- The text that goes below the tables has the `UNEXPLAINED` lines of every flagged parent, and ends with the closing line for the report's verdict. The wording of the `UNEXPLAINED` lines, and that the command prints this text, are only tested.
 
 **Only tested**
 - Which portions a name stands for when a cut lists it. A muscle's name is proved to stand for its portions when it's added, but not after later muscles are, and nothing is proved of a name like `loin eye/center`. The same goes for the name that a portion has in a clash, or in the unused meat.

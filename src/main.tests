@@ -307,3 +307,32 @@ test "every flagged parent gets its UNEXPLAINED lines" with scenarios {
     ]) == CommandResult { exit_code: 1, stdout: short_loin_and_heavy_leg }
   })
 }
+
+const partly_weighed = """
+  Cut          Weight  Of parent  Of carcass   Trim  Moisture    Gap
+  Side         20.000          -     100.00%  0.500     0.500  0.000  balanced
+    Loin        8.000     40.00%      40.00%  1.000     0.000  1.000  waiting
+      Roast     6.000     75.00%      30.00%
+      Fillet        -          -           -
+    Leg             -          -           -  1.000     0.000
+      Ham       8.000          -      40.00%
+      Chump     2.000          -      10.00%  0.500     0.000  1.500  waiting
+        Chops       -          -           -
+
+  Finished cuts            14.000
+  Trim                      3.000
+  Moisture loss             0.500
+  Left for unweighed cuts   2.500
+
+  Still to weigh: "Fillet", "Leg", "Chops"
+  Nothing is unexplained so far, at a tolerance of 0.000.
+
+  """
+
+test "a waiting side's closing line doesn't say that all is accounted for" with scenarios {
+  with_examples(() => {
+    expect report_on_side([
+      "Side,20,0.5,0.5", "Loin,8,1,", "Roast,6,,", "Leg,,1,", "Ham,8,,", "Chump,2,0.5,",
+    ]) == CommandResult { exit_code: 3, stdout: partly_weighed }
+  })
+}

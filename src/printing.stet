@@ -67,6 +67,14 @@ fn findings(report: Report) -> Text {
     }
   }
 
+  // The closing line gives the verdict, as the exit code does.
+  spec ending = ", at a tolerance of {report.tolerance}."
+  claim match report.verdict() {
+    :balanced => result.ends_with("All the weight is accounted for" + ending)
+    :waiting => result.ends_with("Nothing is unexplained so far" + ending)
+    :unexplained => result.ends_with("Some weight is unexplained" + ending)
+  }
+
   var lines = List<Text>()
   for at, row in report.rows {
     invariant every done in report.rows[..at] {
