@@ -20,6 +20,7 @@
 9. A plan has the carcass, the cuts that I chose, the cuts that those come from, and no others.
 10. Leaving any weight blank never gets me "All the weight is accounted for". A carcass is balanced only once every cut in its plan is weighed, at any depth, and each one that isn't is listed as still to weigh.
 11. Every gap that's flagged is spelled out, and the closing line and the exit code agree.
+12. No reading in my weights file is silently dropped.
 
 ## Other rules
 - A cut's name is unique in its whole tree. Names match whatever their case and outer spaces.
@@ -34,5 +35,5 @@
 - A weight is from 0 to 100,000,000, so that sums stay exact. A digit other than 0 after the third decimal place is refused, and not rounded. A percentage tolerance is from 0 to 100, with up to two places.
 - A gap that equals the tolerance is within it.
 - A reading for a cut outside the plan is refused, and so is trim or moisture above 0 on a finished cut.
-- A weights file can't give the same reading twice, or have an unknown column. Through the library, a new reading replaces the old.
+- A weights file can't give a cut's weight, trim or moisture twice, even with the same value, or have an unknown column. Through the library, a new reading replaces the old.
 - A yield's tie is rounded up. It can be over 100%, and there's none of a whole that weighs 0.

@@ -67,7 +67,7 @@ carcass Pork side
 
 **A plan** ([example](examples/steaks.plan)) names a cut on each line. The cuts that those come from are included for you. A file that names no cut is refused, so to leave a carcass whole, name the carcass.
 
-**The weights** of one carcass ([example](examples/side-17.csv)) are CSV, with the columns `cut` and `weight`, and optionally `trim` and `moisture`. Trim and moisture go on the row of the cut that was broken down. Use any one unit throughout, with up to three decimal places.
+**The weights** of one carcass ([example](examples/side-17.csv)) are CSV, with the columns `cut` and `weight`, and optionally `trim` and `moisture`. Trim and moisture go on the row of the cut that was broken down. Use any one unit throughout, with up to three decimal places. A file that gives any reading twice is refused.
 
 ## Partly weighed carcasses
 Leave a weight blank, or leave its row out. It's never guessed, and a yield that needs it shows as `-`.
@@ -121,6 +121,7 @@ These are proved for every call that returns.
 
 **A carcass and its report,** in terms of the readings that were recorded
 - `record` stores its reading and changes no other. It refuses exactly a cut that's unknown or outside the plan, and trim or moisture above 0 on a finished cut.
+- When a cell of a weights file is read, it's blank, refused, or recorded as its cut's first reading of that kind. It never replaces an earlier one. That every cell is read is only tested.
 - The verdict is `balanced` exactly when every cut in the plan is weighed, and no parent has a gap above the tolerance. It's `unexplained` exactly when a weighed parent has a larger gap that no unweighed cut could fill.
 - `still_to_weigh` names every planned cut that has no weight, in the order of the rows, whatever the verdict.
 - In a balanced carcass, the finished cuts, trim and moisture differ from its weight by no more than its parents' tolerances added together. At a tolerance of 0, they equal it.

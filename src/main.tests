@@ -336,3 +336,10 @@ test "a waiting side's closing line doesn't say that all is accounted for" with 
     ]) == CommandResult { exit_code: 3, stdout: partly_weighed }
   })
 }
+
+test "a second trim for a cut is refused, and doesn't replace the first" with scenarios {
+  with_examples(() => {
+    expect report_on_side(["Side,20,0.5,0.5", "Loin,8,0.4,", "loin,,0.6,"])
+      == bad_input(`side.csv: line 4: the trim of "loin" is given twice`)
+  })
+}

@@ -40,6 +40,22 @@ fn record_rows(edit carcass: Carcass, text: Str) {
 }
 
 fn record_cell(edit carcass: Carcass, sheet: csv.Reader, measure: Measure) fails FileError {
+  // No cell replaces or removes an earlier reading.
+  claim every name: Text, kind: Measure {
+    if (old carcass).recorded(name, kind) is some(earlier) {
+      carcass.recorded(name, kind) == earlier
+    }
+  }
+
+  // A cell that isn't blank is either refused, or recorded as its cut's first reading of that kind.
+  spec written = unicode.trim(sheet.get(measure.name) else "")
+  spec owner = unicode.trim(sheet.get("cut") else "")
+  claim if succeeds and not written.is_empty() {
+    (old carcass).recorded(owner, measure) is none
+      and carcass.recorded(owner, measure) is some(kept)
+      and read_weight(written) == kept
+  }
+
   cell = unicode.trim(sheet.get(measure.name) else return)
   if cell.is_empty() { return }
 

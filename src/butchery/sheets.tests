@@ -1,4 +1,5 @@
 import ./samples { pork }
+import ./weights { Weight }
 
 fn read_sheet(text: Str) -> Carcass { read_weights(Plan.new(pork(), ["Roast", "Leg"]), text) }
 
@@ -39,4 +40,48 @@ test "a bad header is reported on its own line, after any blank ones" {
   blanks = each(0..3)
   message = problem("\n".repeat(blanks) + header + "\nLeg,1") else "it was accepted"
   expect message.cut(':').0 == "line {blanks + 1}"
+}
+
+// With so few cuts and readings, two rows often give the same reading, or the same value for it.
+type Parent = side | loin
+type Reading = Int where 0 <= it <= 2
+data SheetRow { cut: Parent, is_upper_case: Bool, cells: Map<Measure, Reading> }
+
+fn SheetRow.name(self) -> Text {
+  if @is_upper_case { @cut.name.upper_ascii() } else { @cut.name }
+}
+
+fn sheet_of(rows: [SheetRow]) -> Text {
+  var text = "cut,weight,trim,moisture"
+  for row in rows {
+    text += "\n{row.name()}"
+    for measure in Measure.all {
+      text += if row.cells.get(measure) is some(reading) { ",{reading}" } else { "," }
+    }
+  }
+
+  text
+}
+
+test "every reading in a file is kept, or its first repeat is refused" (rows: List<SheetRow>) {
+  var given = Map<(Parent, Measure), Weight>()
+  for at, row in rows {
+    for measure in Measure.all {
+      reading = row.cells.get(measure) else continue
+      if given.has((row.cut, measure)) {
+        expect problem(sheet_of(rows))
+          == "line {at + 2}: the {measure.name} of \"{row.name()}\" is given twice"
+        return
+      }
+
+      given[(row.cut, measure)] = Weight.units(reading * 1000)
+    }
+  }
+
+  carcass = read_sheet(sheet_of(rows))
+  for cut in Parent.all {
+    expect Measure.all.all(
+      measure => carcass.recorded(cut.name, measure) == given.get((cut, measure))
+    )
+  }
 }
