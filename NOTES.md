@@ -4,7 +4,6 @@
 - **Where does bone go?** The spec's sum has only cuts, trim and moisture. So bone is either recorded as trim, or given a cut of its own.
 - **Is the tolerance a weight or a share?** It may be either, and a share is of each parent's own weight. It applies to each parent separately, so small gaps can add up to more than it: at 0.5, a side and two primals can lose 1.5 and balance. Each gap is on its parent's row, and the totals show their net. If none is given, the weights have to match exactly.
 - **Is a plan that leaves meat unused wrong?** It's accepted, since that meat may be meant for trim, and `check` lists the unused meat. `report` doesn't.
-- **Do two sections that are left whole clash over meat that either could take?** They do, so the example's side can't be planned as just its four primals: Loin and Leg both claim the tenderloin's head. The alternative is to let a cuts file say which of them gets it.
 - **Is it a clash to choose a cut and one that's made from it?** No, the first is taken to be broken down. So a plan with Shoulder and Picnic is accepted, even if both were meant for sale. It also means that a cut that's indented too far, or whose parent is commented out, can become a child of its rival. The alternative is to let a plan name only finished cuts.
 - **Should a refusal name every rival?** It has one line for each portion that's fought over. If more than two cuts claim it, the last two in the tree are named, and the others show once those are settled.
 

@@ -65,6 +65,17 @@ carcass Pork side
 - A cut with no colon, like this Loin, is a *section*. Broken down, it claims only what its chosen cuts do. Left whole, it claims all the meat below it. Use sections for primals whose boundary depends on the plan.
 - A line that starts with `#` is a comment, here and in a plan, unless a digit comes next. `#109 Rib roast` is a cut's name.
 
+Two sections that are left whole clash if they could take the same meat, as the example's Loin and Leg do over the tenderloin's head. To sell such primals whole, put a cut below each that lists its meat:
+
+```
+  Loin
+    Whole loin: loin eye, tenderloin
+  Leg
+    Whole leg: ham, rump
+```
+
+Then choose `Whole loin` and `Whole leg` in the plan. The Loin and the Leg are still in it, so they need weights too.
+
 **A plan** ([example](examples/steaks.plan)) names a cut on each line. The cuts that those come from are included for you. A file that names no cut is refused, so to leave a carcass whole, name the carcass.
 
 **The weights** of one carcass ([example](examples/side-17.csv)) are CSV, with the columns `cut` and `weight`, and optionally `trim` and `moisture`. Trim and moisture go on the row of the cut that was broken down. Use any one unit throughout, with up to three decimal places. A file that gives any reading twice is refused.

@@ -39,6 +39,23 @@ test "check refuses a plan, and names its clashes" with scenarios {
   })
 }
 
+test "primals that could take the same meat are sold whole as README.md shows" with scenarios {
+  with_examples(() => {
+    write_file("plan", "Shoulder\nBelly\nLoin\nLeg")
+    clash = `"Loin" and "Leg" both claim tenderloin/head`
+    expect run_command("check pork.cuts plan")
+      == CommandResult { exit_code: 1, stderr: "cutyield: the plan is refused:\n  {clash}\n" }
+
+    cuts = example("pork.cuts")
+      .replace("  Loin\n", "  Loin\n    Whole loin: loin eye, tenderloin\n")
+      .replace("  Leg\n", "  Leg\n    Whole leg: ham, rump\n")
+    write_file("cuts", cuts)
+    write_file("plan", "Shoulder\nBelly\nWhole loin\nWhole leg")
+    expect run_command("check cuts plan")
+      == CommandResult { stdout: "No two cuts claim the same meat.\n" }
+  })
+}
+
 test "a bad file is named" with scenarios {
   with_examples(() => {
     write_file("cuts", "carcass Hen\n  Wing: wing")
