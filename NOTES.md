@@ -1,11 +1,7 @@
 # Notes
 
 ## Open questions about the spec
-- **Where does bone go?** The spec's sum has only cuts, trim and moisture. So bone is either recorded as trim, or given a cut of its own.
-- **Is the tolerance a weight or a share?** It may be either, and a share is of each parent's own weight. It applies to each parent separately, so small gaps can add up to more than it: at 0.5, a side and two primals can lose 1.5 and balance. Each gap is on its parent's row, and the totals show their net. If none is given, the weights have to match exactly.
-- **Is a plan that leaves meat unused wrong?** It's accepted, since that meat may be meant for trim, and `check` lists the unused meat. `report` doesn't.
-- **Is it a clash to choose a cut and one that's made from it?** No, the first is taken to be broken down. So a plan with Shoulder and Picnic is accepted, even if both were meant for sale. It also means that a cut that's indented too far, or whose parent is commented out, can become a child of its rival. The alternative is to let a plan name only finished cuts.
-- **Should a refusal name every rival?** It has one line for each portion that's fought over. If more than two cuts claim it, the last two in the tree are named, and the others show once those are settled.
+There are none.
 
 ## Rules that must always hold
 1. No plan has two cuts that claim the same meat, however far apart they sit in the tree, unless one is cut from the other.
@@ -31,7 +27,12 @@
 - A plan file that names no cut is refused, by both commands and by `read_plan`. `Plan.new` takes an empty list, and leaves the carcass whole.
 - A plan can always name the carcass, even if no muscle is declared.
 - Naming a cut twice in a plan is the same as naming it once.
+- A plan may name both a cut and one that's made from it. The first is then broken down.
+- A plan that leaves meat unused is accepted. `check` lists that meat, and `report` doesn't.
+- A refusal names two rivals for each portion that's fought over. If more cuts claim it, the others show once those are settled.
+- Bone is recorded as trim, or is a cut of its own.
 - A weight is from 0 to 100,000,000, so that sums stay exact. A digit other than 0 after the third decimal place is refused, and not rounded. A percentage tolerance is from 0 to 100, with up to two places.
+- The tolerance applies to each parent separately, so small gaps can add up to more than it. Each gap is on its parent's row, and the totals show their net.
 - A gap that equals the tolerance is within it.
 - A reading for a cut outside the plan is refused, and so is trim or moisture above 0 on a finished cut.
 - A weights file can't give a cut's weight, trim or moisture twice, even with the same value, or have an unknown column. Through the library, a new reading replaces the old.
