@@ -50,3 +50,8 @@ echo 'Cut 2000' > plan
 printf 'cut,weight\nSide,10\nCut 2000,9\n' > weights
 expect_exit 1 report cuts plan weights
 expect_line out 'Unexplained loss  *1.000'
+
+# With no gap, it still waits for each of the 1,999 levels in between.
+printf 'cut,weight\nSide,10\nCut 2000,10\n' > weights
+expect_exit 3 report cuts plan weights
+expect_line out "Still to weigh: $(seq 1999 | sed 's/.*/"Cut &"/' | paste -sd, - | sed 's/,/, /g')"
