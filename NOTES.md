@@ -5,7 +5,7 @@ There are none.
 
 ## Rules that must always hold
 1. No plan has two cuts that claim the same meat, however far apart they sit in the tree, unless one is cut from the other.
-2. A plan is only refused for a clash that's real, and the refusal names both cuts and the meat.
+2. A plan is never refused for a clash that isn't real, and a refusal for a clash names both cuts and the meat.
 3. A parent balances only if it weighs what its cuts, trim and recorded moisture do, within my tolerance. Any larger gap, over or under, is flagged as unexplained.
 4. Moisture loss is only ever what I recorded. No gap is written off as moisture, or as trim.
 5. All of the carcass's weight is in the totals, and none of it twice.

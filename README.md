@@ -133,7 +133,7 @@ These are proved for every call that returns.
 **A carcass and its report,** in terms of the readings that were recorded
 - `record` stores its reading and changes no other. It refuses exactly a cut that's unknown or outside the plan, and trim or moisture above 0 on a finished cut.
 - When a cell of a weights file is read, it's blank, refused, or recorded as its cut's first reading of that kind. It never replaces an earlier one. That every cell is read is only tested.
-- The verdict is `balanced` exactly when every cut in the plan is weighed, and no parent has a gap above the tolerance. It's `unexplained` exactly when a weighed parent has a larger gap that no unweighed cut could fill.
+- The verdict is `balanced` exactly when every cut in the plan is weighed, and no parent has a gap above the tolerance. It's `unexplained` exactly when a weighed parent has a larger gap that no unweighed finished cut could fill.
 - `still_to_weigh` names every planned cut that has no weight, in the order of the rows, whatever the verdict.
 - In a balanced carcass, the finished cuts, trim and moisture differ from its weight by no more than its parents' tolerances added together. At a tolerance of 0, they equal it.
 - Each planned cut has one row, with its own readings, gap and verdict. Its yields of its parent and of the carcass are right to the nearest hundredth of a percent.
