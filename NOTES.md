@@ -16,6 +16,9 @@ There are none.
 10. Leaving any weight blank never gets me "All the weight is accounted for". A carcass is balanced only once every cut in its plan is weighed, at any depth, and each one that isn't is listed as still to weigh.
 11. Every gap that's flagged is spelled out, and the closing line and the exit code agree.
 12. No reading in my weights file is silently dropped.
+13. A carcass has the same verdict in a batch as alone, so one's excess never hides another's loss.
+14. A pooled yield uses only carcasses that have both weights, and lies between their lowest and highest yields.
+15. In a batch, each reading counts for its own carcass, once.
 
 ## Other rules
 - A cut's name is unique in its whole tree. Names match whatever their case and outer spaces.
@@ -35,5 +38,10 @@ There are none.
 - The tolerance applies to each parent separately, so small gaps can add up to more than it. Each gap is on its parent's row, and the totals show their net.
 - A gap that equals the tolerance is within it.
 - A reading for a cut outside the plan is refused, and so is trim or moisture above 0 on a finished cut.
-- A weights file can't give a cut's weight, trim or moisture twice, even with the same value, or have an unknown column. Through the library, a new reading replaces the old.
+- A weights file can't give a cut's weight, trim or moisture twice, even with the same value, or have an unknown column. In a batch, that goes for each carcass across all the files, and only there is `carcass` a known column. Through the library, a new reading replaces the old.
 - A yield's tie is rounded up. It can be over 100%, and there's none of a whole that weighs 0.
+- A tag follows the rules for names, and shows as first written, without a cell's outer spaces.
+- A file's name that's used as a tag follows them too. So `A.csv` and `a.csv` are one carcass, as are that file and any rows tagged `a.csv`, and a name with a control character is refused.
+- A reading whose tag is blank is refused by its line, even if the file has no tag at all. A row with neither a tag nor a reading is passed over.
+- A whole that weighs 0 gives no yield, so that carcass is left out of that pooled yield. Its cut still counts in `Weighed` and `Mean`.
+- A batch with no carcass, which only the library can make, is balanced and has no yields.
