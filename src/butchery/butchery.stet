@@ -2,6 +2,7 @@
 
 pub module
 
+import ./batches
 import ./carcasses
 import ./files
 import ./pieces
@@ -36,6 +37,9 @@ pub type RecordError = carcasses.RecordError
 
 pub type Report = reports.Report
 pub type Row = reports.Row
+
+pub type Batch = batches.Batch
+pub type TagError = batches.TagError
 
 pub type FileError = files.FileError
 

@@ -12,9 +12,10 @@ part proofs/carcasses
 // A cut's trim and moisture are what it lost while it was broken down into its children.
 pub type Measure = weight | trim | moisture
 
+// Copies share what's Frozen, so a batch of thousands holds the tree just once.
 pub type Carcass {
-  plan: Plan,
-  children: List<List<CutId>>,  // The planned children of each cut in the tree.
+  internal readonly plan: Frozen<Plan>,
+  children: Frozen<List<List<CutId>>>,  // The planned children of each cut in the tree.
   readings: Map<(CutId, Measure), Weight> = Map(),
 }
   claim @children.size == @plan.tree.cuts.size
@@ -43,7 +44,7 @@ pub RecordError is Shown {
 }
 
 pub fn Carcass.new(take plan: Plan) -> Carcass {
-  claim identical(result.plan, old plan) and result.readings.is_empty()
+  claim identical(result.plan.value, old plan) and result.readings.is_empty()
 
   var children = List.filled(plan.tree.cuts.size, List<CutId>())
   for id, cut in plan.tree.cuts {
@@ -52,7 +53,7 @@ pub fn Carcass.new(take plan: Plan) -> Carcass {
     if plan.made.has(id) and cut.parent is some(parent) { children[parent].push(id) }
   }
 
-  Carcass { plan, children }
+  Carcass { plan: Frozen.of(plan), children: Frozen.of(children) }
 }
 
 // Records a reading, in place of any earlier one of the same measure for that cut.

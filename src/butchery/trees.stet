@@ -310,10 +310,12 @@ fn push(edit cuts: List<Cut>, edit cut_ids: Map<Text, CutId>, take cut: Cut) {
   cuts.push(cut)
 }
 
+internal fn is_name(name: Str) -> Bool {
+  not unicode.trim(name).is_empty() and not name.char_list().any(c => c.is_unsafe_to_print())
+}
+
 fn check_name(name: Str) fails TreeError {
-  if unicode.trim(name).is_empty() or name.char_list().any(c => c.is_unsafe_to_print()) {
-    fail :bad_name(name)
-  }
+  if not is_name(name) { fail :bad_name(name) }
 }
 
 fn check_meat_name(name: Str) fails TreeError {
