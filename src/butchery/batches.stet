@@ -1,7 +1,10 @@
 // Carcasses that are all cut to one plan, each with a tag and its own readings.
+import csv
 import unicode
 import ./carcasses { Carcass, Measure, RecordError }
+import ./files { FileError }
 import ./plans { Plan }
+import ./sheets
 import ./trees { is_name }
 import ./weights { Weight }
 
@@ -77,6 +80,18 @@ pub fn Batch.recorded(self, tag: Str, cut: Str, measure: Measure) -> Weight? {
 
 // Returns each tag as it was first written, in order of first appearance.
 pub fn Batch.tags(self) -> List<Text> { @members.map((_, member) => member.tag) }
+
+// Lists a carcass, and records the sheet's current row for it by the rules for a carcass alone.
+internal fn Batch.record_row(edit self, tag: Str, sheet: csv.Reader) fails FileError {
+  // The row counts for no other carcass.
+  claim every other: Text, cut: Text, measure: Measure {
+    is_same_name(other, tag)
+      or @recorded(other, cut, measure) == (old self).recorded(other, cut, measure)
+  }
+
+  @add(tag) catch e { fail FileError { line: sheet.line, message: "{e}" } }
+  sheets.record_row(edit @members[unicode.name_key(tag)].carcass, sheet)
+}
 
 fn Batch.has(self, tag: Str) -> Bool { @members.has(unicode.name_key(tag)) }
 

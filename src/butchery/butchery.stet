@@ -2,6 +2,7 @@
 
 pub module
 
+import ./batch_sheets
 import ./batches
 import ./carcasses
 import ./files
@@ -42,6 +43,8 @@ pub type Batch = batches.Batch
 pub type TagError = batches.TagError
 
 pub type FileError = files.FileError
+pub type WeightsFile = batch_sheets.WeightsFile
+pub type BatchFileError = batch_sheets.BatchFileError
 
 // Reads a cuts file, which lists the muscles, and then the carcass with its cuts indented below it.
 pub fn read_tree(text: Str) -> Tree fails FileError { files.read_tree(text) }
@@ -52,4 +55,10 @@ pub fn read_plan(take tree: Tree, text: Str) -> Plan fails PlanError { files.rea
 // Reads CSV that has the columns cut and weight, and perhaps trim and moisture.
 pub fn read_weights(take plan: Plan, text: Str) -> Carcass fails FileError {
   sheets.read_weights(plan, text)
+}
+
+// Reads weights files that may also have the column carcass, with each row's tag. A file without it
+// is one carcass, whose tag is the file's name.
+pub fn read_batch(take plan: Plan, weights: [WeightsFile]) -> Batch fails BatchFileError {
+  batch_sheets.read_batch(plan, weights)
 }

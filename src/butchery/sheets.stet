@@ -8,16 +8,15 @@ import ./weights { read_weight }
 
 internal fn read_weights(take plan: Plan, text: Str) -> Carcass fails FileError {
   var carcass = Carcass.new(plan)
-  record_rows(edit carcass, text) catch csv.ParseError(e) {
-    fail FileError { line: e.line, message: "{e.kind.message()}" }
-  }
-
+  var sheet = open_sheet(text, labels: ["cut"])
+  while next_row(edit sheet) { record_row(edit carcass, sheet) }
   carcass
 }
 
-fn record_rows(edit carcass: Carcass, text: Str) {
-  var sheet = csv.named_reader(text, ',')
-  sheet.rename_columns(name => unicode.name_key(name))
+// Reads the header. The labels are the columns that may say whose readings a row has.
+internal fn open_sheet(text: Str, labels: [Str]) -> csv.Reader fails FileError {
+  var sheet = csv.named_reader(text, ',') catch e { fail csv_error(e) }
+  sheet.rename_columns(name => unicode.name_key(name)) catch e { fail csv_error(e) }
   if not sheet.names.has("cut") or not sheet.names.has("weight") {
     fail FileError {
       line: sheet.line,
@@ -26,17 +25,35 @@ fn record_rows(edit carcass: Carcass, text: Str) {
   }
 
   // If a misspelled column were ignored, its readings would be lost.
-  if sheet.names.first_where(name => name != "cut" and Measure.from_name(name) is none)
+  if sheet.names.first_where(name => not labels.has(name) and Measure.from_name(name) is none)
       is some(name) {
     fail FileError {
       line: sheet.line,
-      message: "the column \"{name}\" isn't cut, weight, trim or moisture",
+      message: "the column \"{name}\" isn't {labels.join(", ")}, weight, trim or moisture",
     }
   }
 
-  while sheet.next() {
-    for measure in Measure.all { record_cell(edit carcass, sheet, measure) }
-  }
+  sheet
+}
+
+internal fn next_row(edit sheet: csv.Reader) -> Bool fails FileError {
+  sheet.next() catch e { fail csv_error(e) }
+}
+
+fn csv_error(e: csv.ParseError) -> FileError {
+  FileError { line: e.line, message: "{e.kind.message()}" }
+}
+
+internal fn has_reading(sheet: csv.Reader) -> Bool {
+  Measure.all.any(
+    measure => sheet.get(measure.name) is some(cell) and not unicode.trim(cell).is_empty()
+  )
+}
+
+internal fn record_row(edit carcass: Carcass, sheet: csv.Reader) fails FileError {
+  claim identical(carcass.plan, old carcass.plan)
+
+  for measure in Measure.all { record_cell(edit carcass, sheet, measure) }
 }
 
 fn record_cell(edit carcass: Carcass, sheet: csv.Reader, measure: Measure) fails FileError {

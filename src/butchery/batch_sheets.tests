@@ -1,0 +1,128 @@
+import ./samples { pork }
+import ./sheets { read_weights }
+import ./weights { Weight }
+
+fn plan() -> Plan { Plan.new(pork(), ["Roast", "Leg"]) }
+
+// The files are called 1.csv, 2.csv and so on.
+fn read_files(texts: [Text]) -> Batch {
+  var weights = List<WeightsFile>()
+  for at, text in texts { weights.push(WeightsFile { name: "{at + 1}.csv", text }) }
+  read_batch(plan(), weights)
+}
+
+fn problem(texts: [Text]) -> Text? {
+  _ = read_files(texts) catch BatchFileError(e) { return "{e}" }
+  none
+}
+
+test "a carcass's rows may be scattered, and a file without tags is one carcass" {
+  batch = read_files([
+    " Carcass ,cut,weight\n k9 ,Side,20\nB,,\n,,\n ,Leg,",
+    "cut,weight\nSide,30",
+    "cut,weight",
+    "cut,weight,carcass\nLeg,9,K9\nLeg,11,2.CSV",
+  ])
+  expect batch.tags() == ["k9", "B", "2.csv", "3.csv"]
+  expect batch.tags().map(tag => batch.recorded(tag, "Side", :weight)) == [20, none, 30, none]
+  expect batch.tags().map(tag => batch.recorded(tag, "Leg", :weight)) == [9, none, 11, none]
+}
+
+test "what's refused of one carcass is refused in a batch, in the same words" {
+  text: Text = each(
+    "",
+    "Side,20",
+    "cut,weight,Weight",
+    "cut,weight\nWing,1",
+    "cut,weight\nSteaks,1",
+    "cut,weight\n,1",
+    "cut,weight\nLeg,-1",
+    "cut,weight\nLeg,1,5",
+    "cut,weight\nLeg,1\nleg,1",
+    "cut,weight,trim\nLeg,,1",
+    "cut,weight\nLeg,1\rSide,2",
+    "cut,weight\n\"Leg,1",
+  )
+  var alone: Text = "it was accepted"
+  _ = read_weights(plan(), text) catch e { alone = "{e}" }
+  expect problem(["cut,weight", text]) == "2.csv: {alone}"
+}
+
+test "only a batch has the column carcass" {
+  expect problem(["tag,cut,weight"])
+    == `1.csv: line 1: the column "tag" isn't carcass, cut, weight, trim or moisture`
+  expect read_weights(plan(), "carcass,cut,weight") fails FileError {
+    line: 1,
+    message: `the column "carcass" isn't cut, weight, trim or moisture`,
+  }
+}
+
+test "a reading of any kind needs a tag" {
+  row = each(",Loin,0,,", " ,Loin,,1,", "\u{a0},Loin,,,1", ",,x,,")
+  expect problem(["carcass,cut,weight,trim,moisture\n{each("A", "")},Side,,,\n{row}"])
+    == "1.csv: line 3: a reading needs its carcass's tag"
+}
+
+test "a file with the column has to name a carcass, even if another file does" {
+  expect problem(["carcass,cut,weight\nA,,", "carcass,cut,weight{each("", "\n,,\n ,Leg,")}"])
+    == "2.csv: the file names no carcass"
+}
+
+test "a tag can't have a control character, even as a file's name" {
+  expect problem(["carcass,cut,weight\nA\t1,,"])
+    == "1.csv: line 2: the tag \"A\t1\" is blank or has a control character"
+  expect read_batch(plan(), [WeightsFile { name: "a\tb", text: "cut,weight" }]) fails :bad_name(
+    "a\tb"
+  )
+  expect read_batch(plan(), [WeightsFile { name: "a\tb", text: "carcass,cut,weight\nA,," }]).tags()
+    == ["A"]
+}
+
+// With so few tags and cuts, two rows often give the same reading, or nearly the same.
+type Tag = a | b | c
+type Parent = side | loin
+
+data SheetRow {
+  starts_file: Bool,
+  tag: Tag,
+  is_upper_case: Bool,
+  cut: Parent,
+  measure: Measure,
+  reading: Weight,
+}
+
+test "each reading counts for its own carcass, or its first repeat is refused" (
+  rows: List<SheetRow>,
+) {
+  var texts = List<Text>(), tags = Map<Tag, Text>(), line = 1
+  var given = Map<(Tag, Parent, Measure), Weight>()
+  for row in rows {
+    if row.starts_file or texts.is_empty() {
+      texts.push("carcass,cut,weight,trim,moisture")
+      line = 1
+    }
+
+    tag: Text = if row.is_upper_case { row.tag.name.upper_ascii() } else { row.tag.name }
+    cells = Measure.all.map(measure => if measure == row.measure { "{row.reading}" } else { "" })
+    texts[texts.size - 1] += "\n{tag},{row.cut.name},{cells.join(",")}"
+    line += 1
+    if given.has((row.tag, row.cut, row.measure)) {
+      repeat = "the {row.measure.name} of \"{row.cut.name}\" is given twice"
+      expect problem(texts) == "{texts.size}.csv: line {line}: {repeat}"
+      return
+    }
+
+    given[(row.tag, row.cut, row.measure)] = row.reading
+    if not tags.has(row.tag) { tags[row.tag] = tag }
+  }
+
+  batch = read_files(texts)
+  expect batch.tags() == tags.values()
+  for tag in Tag.all {
+    for cut in Parent.all {
+      expect Measure.all.all(
+        measure => batch.recorded(tag.name, cut.name, measure) == given.get((tag, cut, measure))
+      )
+    }
+  }
+}
