@@ -1,12 +1,15 @@
 // Carcasses that are all cut to one plan, each with a tag and its own readings.
 import csv
 import unicode
+import ./accounts { Column }
+import ./batch_reports { BatchReport, TaggedReport }
 import ./carcasses { Carcass, Measure, RecordError }
 import ./files { FileError }
 import ./plans { Plan }
 import ./sheets
+import ./totals { Totals }
 import ./trees { is_name }
-import ./weights { Weight }
+import ./weights { Tolerance, Weight }
 
 data Member { tag: Text, carcass: Carcass }
 
@@ -80,6 +83,30 @@ pub fn Batch.recorded(self, tag: Str, cut: Str, measure: Measure) -> Weight? {
 
 // Returns each tag as it was first written, in order of first appearance.
 pub fn Batch.tags(self) -> List<Text> { @members.map((_, member) => member.tag) }
+
+// Reports on whatever has been recorded so far.
+pub fn Batch.report(self, tolerance: Tolerance) -> BatchReport {
+  // Each carcass has the very report that it would get alone, and so the same verdict.
+  claim result.tolerance == tolerance and result.carcasses.size == @members.size
+  claim every at, member in @members.values() {
+    result.carcasses[at].tag == member.tag
+      and result.carcasses[at].report == member.carcass.report(tolerance)
+  }
+
+  // Each total is a sum of its own kind, so one's excess doesn't cancel another's loss.
+  claim every column: Column {
+    result.totals.get(column) == result.carcasses.sum(one => one.report.totals.get(column))
+  }
+
+  carcasses = @members.map((_, member) => TaggedReport {
+    tag: member.tag,
+    report: member.carcass.report(tolerance),
+  })
+
+  var totals = Totals {}
+  for one in carcasses { totals.add(one.report.totals) }
+  BatchReport { carcasses, totals, tolerance }
+}
 
 // Lists a carcass, and records the sheet's current row for it by the rules for a carcass alone.
 internal fn Batch.record_row(edit self, tag: Str, sheet: csv.Reader) fails FileError {

@@ -2,6 +2,7 @@
 
 pub module
 
+import ./batch_reports
 import ./batch_sheets
 import ./batches
 import ./carcasses
@@ -13,6 +14,7 @@ import ./sheets
 import ./totals
 import ./trees
 import ./weights
+import ./yields
 
 pub type Tree = trees.Tree
 pub type TreeError = trees.TreeError
@@ -41,6 +43,9 @@ pub type Row = reports.Row
 
 pub type Batch = batches.Batch
 pub type TagError = batches.TagError
+pub type BatchReport = batch_reports.BatchReport
+pub type TaggedReport = batch_reports.TaggedReport
+pub type Yield = yields.Yield
 
 pub type FileError = files.FileError
 pub type WeightsFile = batch_sheets.WeightsFile

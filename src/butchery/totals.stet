@@ -77,7 +77,7 @@ fn Totals.add_gap(edit self, balance: Balance) {
   }
 }
 
-fn Totals.add(edit self, other: Totals) {
+internal fn Totals.add(edit self, other: Totals) {
   @cuts += other.cuts
   @trim += other.trim
   @moisture += other.moisture
