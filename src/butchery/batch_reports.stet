@@ -1,5 +1,6 @@
 // The verdicts, yields and totals of a batch of carcasses.
 import ./pieces { Verdict }
+import ./pools { Pool }
 import ./reports { Report }
 import ./totals { Totals }
 import ./weights { Amount, Tolerance, Weight }
@@ -7,9 +8,15 @@ import ./yields { Yield, yield_of }
 
 pub data BatchReport {
   carcasses: List<TaggedReport>,  // These are in order of first appearance.
+  // These two leave out each carcass that has unexplained weight.
+  rows: List<PooledRow>,          // Each planned cut has one, in a Report's order.
+  finished_cuts: Pool,            // This takes them as one cut, which has no parent.
   totals: Totals,                 // Every carcass counts here, even one that's unexplained.
   tolerance: Tolerance,
 }
+
+// The carcass's own row has no lowest or highest yield.
+pub data PooledRow { name: Text, depth: Size, pool: Pool }
 
 // One carcass of a batch, with the report that it would get alone.
 pub data TaggedReport { tag: Text, report: Report }
@@ -22,6 +29,9 @@ pub fn BatchReport.verdict(self) -> Verdict {
   if @carcasses.any(one => one.report.verdict() is :unexplained) { return :unexplained }
   if @carcasses.any(one => one.report.verdict() is :waiting) { :waiting } else { :balanced }
 }
+
+// One mistyped weight would spoil the pooled yields, so an unexplained carcass is left out of them.
+pub fn TaggedReport.is_pooled(self) -> Bool { @report.verdict() is not :unexplained }
 
 pub fn TaggedReport.weight(self) -> Weight? { @report.rows.first()?.weight }
 

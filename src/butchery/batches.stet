@@ -2,13 +2,15 @@
 import csv
 import unicode
 import ./accounts { Column }
-import ./batch_reports { BatchReport, TaggedReport }
+import ./batch_reports { BatchReport, PooledRow, TaggedReport }
 import ./carcasses { Carcass, Measure, RecordError }
 import ./files { FileError }
 import ./plans { Plan }
+import ./pools { Pool, Sample }
+import ./reports { Row }
 import ./sheets
 import ./totals { Totals }
-import ./trees { is_name }
+import ./trees { CutId, carcass_id, is_name }
 import ./weights { Tolerance, Weight }
 
 data Member { tag: Text, carcass: Carcass }
@@ -98,14 +100,41 @@ pub fn Batch.report(self, tolerance: Tolerance) -> BatchReport {
     result.totals.get(column) == result.carcasses.sum(one => one.report.totals.get(column))
   }
 
-  carcasses = @members.map((_, member) => TaggedReport {
-    tag: member.tag,
-    report: member.carcass.report(tolerance),
-  })
+  var carcasses = List<TaggedReport>(), pooled = List<Member>()
+  for _, member in @members {
+    one = TaggedReport { tag: member.tag, report: member.carcass.report(tolerance) }
+    if one.is_pooled() { pooled.push(member) }
+    carcasses.push(one)
+  }
 
   var totals = Totals {}
   for one in carcasses { totals.add(one.report.totals) }
-  BatchReport { carcasses, totals, tolerance }
+
+  rows = @unweighed.report(tolerance).rows.map(row => @pooled_row(row, pooled))
+  finished_cuts = Pool.of(carcasses.filter_map(one => finished_sample(one)))
+  BatchReport { carcasses, rows, finished_cuts, totals, tolerance }
+}
+
+fn Batch.pooled_row(self, row: Row, pooled: [Member]) -> PooledRow {
+  id = @unweighed.plan.tree.find(row.name) else panic("each row is one of the tree's cuts")
+  var pool = Pool.of(pooled.filter_map(member => member.sample(id)))
+  if id == carcass_id { (pool.lowest, pool.highest) = (none, none) }
+  PooledRow { name: row.name, depth: row.depth, pool }
+}
+
+fn Member.sample(self, id: CutId) -> Sample? {
+  parent = @carcass.plan.tree.cuts[id].parent
+  Sample {
+    tag: @tag,
+    weight: try @carcass.weight_of(id),
+    parent: if parent is some(above) { @carcass.weight_of(above) } else { none },
+    carcass: @carcass.weight_of(carcass_id),
+  }
+}
+
+fn finished_sample(one: TaggedReport) -> Sample? {
+  if not one.is_pooled() { return none }
+  Sample { tag: one.tag, weight: try one.finished_weight(), parent: none, carcass: one.weight() }
 }
 
 // Lists a carcass, and records the sheet's current row for it by the rules for a carcass alone.

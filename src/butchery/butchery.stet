@@ -9,6 +9,7 @@ import ./carcasses
 import ./files
 import ./pieces
 import ./plans
+import ./pools
 import ./reports
 import ./sheets
 import ./totals
@@ -45,6 +46,9 @@ pub type Batch = batches.Batch
 pub type TagError = batches.TagError
 pub type BatchReport = batch_reports.BatchReport
 pub type TaggedReport = batch_reports.TaggedReport
+pub type PooledRow = batch_reports.PooledRow
+pub type Pool = pools.Pool
+pub type TaggedYield = pools.TaggedYield
 pub type Yield = yields.Yield
 
 pub type FileError = files.FileError

@@ -325,3 +325,132 @@ test "a plan's unused meat is what's in none of its finished cuts" (seed: u64) {
 
   expect plan_for(cuts).unused_meat() == names_of(unused)
 }
+
+// One carcass's weights for a row of the pooled yields, in thousandths.
+data ModelSample { tag: Text, weight: Int?, parent: Int?, carcass: Int? }
+
+fn as_yield(share: Percent?) -> Yield? { Yield { hundredths: (try share).units } }
+
+fn model_pooled_yield(pairs: [(Int?, Int?)]) -> Yield? {
+  var parts = 0, wholes = 0, shares = List<Percent>()
+  for (part, whole) in pairs {
+    shares.push(model_yield(part, whole) else continue)
+    parts += part else panic("it has a yield")
+    wholes += whole else panic("it has a yield")
+  }
+
+  pooled = try model_yield(parts, wholes)
+  expect shares.any(share => share <= pooled) and shares.any(share => share >= pooled)
+  as_yield(pooled)
+}
+
+fn model_pool(samples: [ModelSample], has_extremes: Bool) -> Pool {
+  var lowest: TaggedYield? = none, highest: TaggedYield? = none
+  for sample in samples {
+    share = as_yield(model_yield(sample.weight, sample.carcass)) else continue
+    if not (lowest is some(low) and low.share.hundredths <= share.hundredths) {
+      lowest = TaggedYield { tag: sample.tag, share }
+    }
+
+    if not (highest is some(high) and high.share.hundredths >= share.hundredths) {
+      highest = TaggedYield { tag: sample.tag, share }
+    }
+  }
+
+  weights = samples.filter_map(sample => sample.weight)
+  count = weights.size
+  Pool {
+    weighed: count,
+    mean: if count == 0 { none } else { Amount.units((weights.sum() * 2 / count + 1) / 2) },
+    of_parent: model_pooled_yield(samples.map(sample => (sample.weight, sample.parent))),
+    of_carcass: model_pooled_yield(samples.map(sample => (sample.weight, sample.carcass))),
+    lowest: if has_extremes { lowest } else { none },
+    highest: if has_extremes { highest } else { none },
+  }
+}
+
+fn model_finished_weight(cuts: [ModelCut]) -> Int? {
+  var sum = 0
+  for id, cut in cuts {
+    if is_made(cuts, id) and made_children(cuts, id).is_empty() { sum += try cut.weight }
+  }
+
+  sum
+}
+
+// Weighs some carcasses to one plan, and expects every figure of their batch to be the model's.
+fn checked_batch(
+  plan: [ModelCut],
+  edit rng: random.Rng,
+  step: Int,
+  tolerance: Tolerance,
+) -> BatchReport {
+  made = family(plan, 0).filter(id => is_made(plan, id))
+  var batch = Batch.new(plan_for(plan)), alone = List<TaggedReport>()
+  var counted = Map<Text, List<ModelCut>>()
+  for number in 0..rng.below(6) {
+    var cuts = copy plan
+    weigh(edit cuts, edit rng, step)
+    tag = "T{9 - number}"
+    for id in made {
+      if cuts[id].weight is some(weight) {
+        batch.record(tag, "{id}", :weight, Amount.units(weight))
+      }
+
+      batch.record(tag, "{id}", :trim, Amount.units(cuts[id].trim))
+      batch.record(tag, "{id}", :moisture, Amount.units(cuts[id].moisture))
+    }
+
+    one = TaggedReport { tag, report: checked_report(cuts, tolerance) }
+    expect one.cut_yield() == as_yield(model_yield(model_finished_weight(cuts), cuts[0].weight))
+    if one.report.verdict() != :unexplained { counted[tag] = cuts }
+    alone.push(one)
+  }
+
+  rows = made.map(id => {
+    samples = counted.map((tag, cuts) => ModelSample {
+      tag,
+      weight: cuts[id].weight,
+      parent: if cuts[id].parent is some(parent) { cuts[parent].weight } else { none },
+      carcass: cuts[0].weight,
+    })
+
+    depth = model_row(plan, id, tolerance).depth
+    PooledRow { name: "{id}", depth, pool: model_pool(samples, has_extremes: id != 0) }
+  })
+
+  finished = counted.map((tag, cuts) => ModelSample {
+    tag,
+    weight: model_finished_weight(cuts),
+    parent: none,
+    carcass: cuts[0].weight,
+  })
+
+  report = batch.report(tolerance)
+  expect report == BatchReport {
+    carcasses: alone,
+    rows,
+    finished_cuts: model_pool(finished, has_extremes: true),
+    totals: model_totals(alone.flat_map(one => one.report.rows)),
+    tolerance,
+  }
+
+  report
+}
+
+test "a batch has the model's figures at any tolerance" (seed: u64, tolerance: Tolerance) {
+  var rng = random.new(seed)
+  _ = checked_batch(random_plan(edit rng), edit rng, step: each(1, 37, 1_000_000_000), tolerance)
+}
+
+test "batches that mix verdicts, or have a carcass that weighs nothing, are well tried" {
+  var rng = random.new(4), mixed = 0, weightless = 0
+  for _ in 0..500 {
+    batch = checked_batch(random_plan(edit rng), edit rng, step: 1000, :weight(2))
+    verdicts = batch.carcasses.map(one => one.report.verdict())
+    if Verdict.all.all(verdict => verdicts.has(verdict)) { mixed += 1 }
+    if batch.carcasses.any(one => one.is_pooled() and one.weight() == 0) { weightless += 1 }
+  }
+
+  expect mixed > 20 and weightless > 20
+}

@@ -83,6 +83,8 @@ pub fn Carcass.recorded(self, cut: Str, measure: Measure) -> Weight? {
   @readings.get((try @plan.tree.find(cut), measure))
 }
 
+internal fn Carcass.weight_of(self, id: CutId) -> Weight? { @readings.get((id, :weight)) }
+
 // Reports on whatever has been recorded so far.
 pub fn Carcass.report(self, tolerance: Tolerance) -> Report {
   // It's balanced exactly when every planned cut is weighed, and no gap is above the tolerance.
