@@ -1,8 +1,9 @@
 // The cutyield command, which drives the library from files.
-import butchery { Carcass, Plan, Tolerance, Verdict }
+import butchery { Batch, Carcass, Plan, Tolerance, Verdict, WeightsFile }
 import cli
 import io
 import system
+import ./batch_printing
 import ./printing
 
 // Checks plans for butchering a carcass, and accounts for its weight.
@@ -12,6 +13,10 @@ type Command =
   | check(cuts: cli.File, plan: cli.File)  // check that no two cuts claim the same meat
   // show yields and gaps
   | report(cuts: cli.File, plan: cli.File, weights: cli.File, ReportOptions)
+  // show the usual yields of many carcasses, and which are off
+  | batch(cuts: cli.File, plan: cli.File, weights: Files, ReportOptions)
+
+type Files = List<cli.File> where it.size > 0
 
 data ReportOptions {
   tolerance: Tolerance = :weight(0),  // the gap to allow in each parent, such as 0.05 or 0.5%
@@ -51,10 +56,26 @@ fn load_weights(take plan: Plan, weights: cli.File) -> Carcass {
   butchery.read_weights(plan, text) catch e { fail Failure.bad_input("{weights.text()}: {e}") }
 }
 
+fn load_batch(take plan: Plan, weights: [cli.File]) -> Batch {
+  files = weights.map(file => WeightsFile { name: file.text(), text: read_input(file) })
+  butchery.read_batch(plan, files) catch e { fail Failure.bad_input("{e}") }
+}
+
 fn run(command: Command) -> u8 {
   // The exit code is README's for the report's verdict, at the tolerance that was asked for.
   claim if succeeds and command is :report(_, _, _, options) {
     any Carcass.report(_, tolerance) returned report {
+      tolerance == options.tolerance
+        and result == match report.verdict() {
+          :balanced => 0
+          :unexplained => 1
+          :waiting => 3
+        }
+    }
+  }
+
+  claim if succeeds and command is :batch(_, _, _, options) {
+    any Batch.report(_, tolerance) returned report {
       tolerance == options.tolerance
         and result == match report.verdict() {
           :balanced => 0
@@ -72,6 +93,11 @@ fn run(command: Command) -> u8 {
     :report(cuts, plan, weights, options) => {
       report = load_weights(load_plan(cuts, plan), weights).report(options.tolerance)
       Console.print(printing.report_text(report))
+      exit_code(report.verdict())
+    }
+    :batch(cuts, plan, weights, options) => {
+      report = load_batch(load_plan(cuts, plan), weights).report(options.tolerance)
+      Console.print(batch_printing.batch_text(report))
       exit_code(report.verdict())
     }
   }

@@ -1,5 +1,5 @@
 // Words the library's answers for a terminal.
-import butchery { Amount, Balance, Percent, Plan, Report, Row, Totals }
+import butchery { Amount, Balance, Percent, Plan, Report, Row, Tolerance, Totals, Verdict }
 import unicode
 
 pub fn accepted(plan: Plan) -> Text {
@@ -24,7 +24,7 @@ fn yield_table(rows: [Row]) -> Text {
 fn cells_of(row: Row) -> List<Text> {
   var cells: List<Text> = [
     "  ".repeat(row.depth) + row.name,
-    if row.weight is some(weight) { "{weight}" } else { "-" },
+    amount_text(row.weight),
     percent(row.of_parent),
     percent(row.of_carcass),
   ]
@@ -34,11 +34,15 @@ fn cells_of(row: Row) -> List<Text> {
   cells
 }
 
+internal fn amount_text(amount: Amount?) -> Text {
+  if amount is some(known) { "{known}" } else { "-" }
+}
+
 fn percent(share: Percent?) -> Text {
   if share is some(known) { "{known}%" } else { "-" }
 }
 
-fn totals_table(totals: Totals) -> Text {
+internal fn totals_table(totals: Totals) -> Text {
   var lines: List<List<Text>> = [
     ["Finished cuts", "{totals.cuts}"],
     ["Trim", "{totals.trim}"],
@@ -75,6 +79,20 @@ fn findings(report: Report) -> Text {
     :unexplained => result.ends_with("Some weight is unexplained" + ending)
   }
 
+  var lines = problems(report)
+  lines.push(closing_line(report.verdict(), report.tolerance))
+  proof joining_keeps_lines(lines)
+  lines.join("\n")
+}
+
+// Returns the UNEXPLAINED lines of each flagged parent, and then what's still to weigh.
+internal fn problems(report: Report) -> List<Text> {
+  claim every row in report.rows {
+    if row.balance is some(balance) and balance.verdict is :unexplained {
+      result.has(unexplained(row.name, balance))
+    }
+  }
+
   var lines = List<Text>()
   for at, row in report.rows {
     invariant every done in report.rows[..at] {
@@ -90,25 +108,26 @@ fn findings(report: Report) -> Text {
 
   to_weigh = report.still_to_weigh().map(name => "\"{name}\"")
   if not to_weigh.is_empty() { lines.push("Still to weigh: {to_weigh.join(", ")}") }
+  lines
+}
 
-  conclusion = match report.verdict() {
+internal fn closing_line(verdict: Verdict, tolerance: Tolerance) -> Text {
+  conclusion = match verdict {
     :balanced => "All the weight is accounted for"
     :waiting => "Nothing is unexplained so far"
     :unexplained => "Some weight is unexplained"
   }
 
-  lines.push("{conclusion}, at a tolerance of {report.tolerance}.")
-  proof joining_keeps_lines(lines)
-  lines.join("\n")
+  "{conclusion}, at a tolerance of {tolerance}."
 }
 
-proof fn joining_keeps_lines(lines: [Text]) {
+internal proof fn joining_keeps_lines(lines: [Text]) {
   claim every line in lines { lines.join("\n").contains(line) }
 
   if lines.size > 1 { joining_keeps_lines(lines[..lines.size - 1]) }
 }
 
-fn unexplained(name: Str, balance: Balance) -> Text {
+internal fn unexplained(name: Str, balance: Balance) -> Text {
   parts = balance.parts
   direction = if balance.gap > 0 { "is missing from" } else { "too much came out of" }
   "UNEXPLAINED: {balance.gap.abs()} {direction} \"{name}\", which weighed {balance.weight}.\n"

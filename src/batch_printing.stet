@@ -1,0 +1,67 @@
+// Words the report on a batch for a terminal.
+import butchery { BatchReport, Pool, TaggedReport, TaggedYield, Yield }
+import unicode
+import ./printing { amount_text, closing_line, problems, totals_table }
+
+pub fn batch_text(batch: BatchReport) -> Text {
+  "{carcass_table(batch.carcasses)}\n{pooled_table(batch)}\n{totals_table(batch.totals)}\n"
+    + findings(batch)
+}
+
+fn carcass_table(carcasses: [TaggedReport]) -> Text {
+  var lines: List<List<Text>> = [["Carcass", "Weight", "Cut yield"]]
+  for one in carcasses {
+    verdict = one.report.verdict()
+    lines.push([one.tag, amount_text(one.weight()), yield_text(one.cut_yield()), verdict.name])
+  }
+
+  unicode.format_table(lines, [:left, :right, :right])
+}
+
+fn pooled_table(batch: BatchReport) -> Text {
+  var lines: List<List<Text>> = [
+    ["Cut", "Weighed", "Mean", "Of parent", "Of carcass", "Lowest", "Highest"],
+  ]
+  for row in batch.rows {
+    lines.push(cells_of("  ".repeat(row.depth) + row.name, row.pool))
+  }
+
+  lines.push(cells_of("All finished cuts", batch.finished_cuts))
+  unicode.format_table(lines, [:left, :right, :right, :right, :right, :right, :right])
+}
+
+fn cells_of(label: Str, pool: Pool) -> List<Text> {
+  [
+    label,
+    "{pool.weighed}",
+    amount_text(pool.mean),
+    yield_text(pool.of_parent),
+    yield_text(pool.of_carcass),
+    extreme_text(pool.lowest),
+    extreme_text(pool.highest),
+  ]
+}
+
+fn yield_text(share: Yield?) -> Text {
+  if share is some(known) { "{known}" } else { "-" }
+}
+
+fn extreme_text(extreme: TaggedYield?) -> Text {
+  if extreme is some(known) { "{known.share} ({known.tag})" } else { "-" }
+}
+
+fn findings(batch: BatchReport) -> Text {
+  var lines = List<Text>()
+  for one in batch.carcasses {
+    if one.report.verdict() is :balanced { continue }
+    lines.push(
+      "Carcass \"{one.tag}\"{if one.is_pooled() { "" } else { ", left out of the yields" }}:"
+    )
+    lines += problems(one.report).map(problem => indented(problem))
+  }
+
+  lines.push(closing_line(batch.verdict(), batch.tolerance))
+  lines.join("\n")
+}
+
+fn indented(text: Str) -> Text { "  " + text.replace("\n", "\n  ") }
