@@ -1,5 +1,6 @@
 #!/bin/sh
-# Runs the built program on trees that are far wider and deeper than any real carcass's.
+# Runs the built program on trees that are far wider and deeper than any real carcass's, and on a
+# year's batch.
 set -e
 
 # Runs the program, keeps what it prints in the files out and err, and checks its exit code.
@@ -32,6 +33,32 @@ expect_line out 'Finished cuts  *100000000.000'
 { printf 'cut,weight\nWhale,0.001\n'; sed 's/$/,100000000/' plan; } > weights
 expect_exit 1 report cuts plan weights
 expect_line out 'Unexplained excess  *-4999999999999.999'
+expect_exit 1 batch cuts plan weights
+expect_line out 'weights  *0.001  *500000000000000000.00%  unexplained'
+
+# A year's 10,000 carcasses of 40 cuts, from that same tree, are as heavy as they can be. Only the
+# last has a gap, which is in a second file.
+seq 40 | sed 's/.*/Roast &/' > year.plan
+awk 'BEGIN {
+  print "carcass,cut,weight"
+  for (tag = 1; tag <= 10000; tag++) print "W" tag ",Whale,100000000"
+  for (cut = 1; cut < 40; cut++) {
+    for (tag = 1; tag <= 10000; tag++) print "W" tag ",Roast " cut ",2500000"
+  }
+  for (tag = 1; tag < 10000; tag++) print "W" tag ",Roast 40,2500000"
+}' > year
+printf 'carcass,cut,weight\nw10000,Roast 40,2499999.999\n' > last
+expect_exit 1 batch cuts year.plan year last
+[ "$(grep -c ' balanced$' out)" = 9999 ]
+expect_line out '  Roast 40  *9999  *2500000.000  *2.50%  *2.50%  *2.50% (W1)  *2.50% (W1)'
+expect_line out 'Finished cuts  *999999999999.999'
+expect_line out 'Carcass "W10000", left out of the yields:'
+
+# With the carcasses unweighed, every cut can have the largest weight, and still be pooled.
+sed '/Whale/d; s/2500000$/100000000/' year > heavy
+expect_exit 3 batch cuts year.plan heavy
+expect_line out 'All finished cuts  *9999  *4000000000.000  *-  *-  *-  *-'
+expect_line out 'Finished cuts  *39999900000000.000'
 
 seq 50000 | sed 's/.*/Steaks &/' >> plan
 expect_exit 1 check cuts plan
@@ -55,3 +82,5 @@ expect_line out 'Unexplained loss  *1.000'
 printf 'cut,weight\nSide,10\nCut 2000,10\n' > weights
 expect_exit 3 report cuts plan weights
 expect_line out "Still to weigh: $(seq 1999 | sed 's/.*/"Cut &"/' | paste -sd, - | sed 's/,/, /g')"
+expect_exit 3 batch cuts plan weights
+expect_line out 'weights  *10.000  *100.00%  waiting'
