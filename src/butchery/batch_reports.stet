@@ -33,10 +33,20 @@ pub fn BatchReport.verdict(self) -> Verdict {
 // One mistyped weight would spoil the pooled yields, so an unexplained carcass is left out of them.
 pub fn TaggedReport.is_pooled(self) -> Bool { @report.verdict() is not :unexplained }
 
-pub fn TaggedReport.weight(self) -> Weight? { @report.rows.first()?.weight }
+pub fn TaggedReport.weight(self) -> Weight? {
+  claim if @report.rows.size > 0 { result == @report.rows[0].weight }
+
+  @report.rows.first()?.weight
+}
 
 // Returns none unless every finished cut is weighed.
 pub fn TaggedReport.finished_weight(self) -> Amount? {
+  claim if every row in @report.rows { not row.is_finished or row.weight is not none } {
+    result == @report.totals.cuts
+  } else {
+    result is none
+  }
+
   if @report.rows.any(row => row.is_finished and row.weight is none) { return none }
   @report.totals.cuts
 }

@@ -100,22 +100,81 @@ pub fn Batch.report(self, tolerance: Tolerance) -> BatchReport {
     result.totals.get(column) == result.carcasses.sum(one => one.report.totals.get(column))
   }
 
+  // Each planned cut is pooled over just the carcasses that have no unexplained weight.
+  spec order = @unweighed.plan.family(carcass_id)
+  spec counted = @members.values().filter(member => member.is_counted(tolerance))
+  claim result.rows.size == order.size
+  claim every at, id in order { @is_pooled_row(result.rows[at], id, counted) }
+
+  spec finished = result.carcasses.filter_map(one => finished_sample(one))
+  claim result.finished_cuts.has_sums_of(finished)
+    and result.finished_cuts.has_extremes_of(finished)
+
   var carcasses = List<TaggedReport>(), pooled = List<Member>()
-  for _, member in @members {
+  for at, member in @members.values() {
+    invariant identical(pooled, @members.values()[..at].filter(done => done.is_counted(tolerance)))
+
     one = TaggedReport { tag: member.tag, report: member.carcass.report(tolerance) }
     if one.is_pooled() { pooled.push(member) }
     carcasses.push(one)
   }
 
-  var totals = Totals {}
-  for one in carcasses { totals.add(one.report.totals) }
+  // A report with no readings has the plan's rows, even if the batch is empty.
+  blank = @unweighed.report(tolerance)
+  rows = blank.rows.map(row => @pooled_row(row, pooled))
+  proof plans.family_is_the_plan(@unweighed.plan)
+  prove identical(pooled, counted)
+  prove every at, id in order { @is_pooled_row(rows[at], id, pooled) } by {
+    prove @unweighed.plan.made.has(id)
+    prove @unweighed.plan.tree.cuts[id].name == blank.rows[at].name
+    prove @unweighed.plan.tree.depth(id) == blank.rows[at].depth
+  }
 
-  rows = @unweighed.report(tolerance).rows.map(row => @pooled_row(row, pooled))
   finished_cuts = Pool.of(carcasses.filter_map(one => finished_sample(one)))
+  totals = sum_totals(carcasses)
   BatchReport { carcasses, rows, finished_cuts, totals, tolerance }
 }
 
+fn sum_totals(carcasses: [TaggedReport]) -> Totals {
+  claim every column: Column {
+    result.get(column) == carcasses.sum(one => one.report.totals.get(column))
+  }
+
+  var totals = Totals {}
+  for at, one in carcasses {
+    invariant every column: Column {
+      totals.get(column) == carcasses[..at].sum(done => done.report.totals.get(column))
+    }
+
+    totals.add(one.report.totals)
+  }
+
+  totals
+}
+
+spec fn Member.is_counted(self, tolerance: Tolerance) -> Bool {
+  not @carcass.has_unexplained_weight(tolerance)
+}
+
+spec fn Batch.is_pooled_row(self, row: PooledRow, id: CutId, counted: [Member]) -> Bool {
+  tree = @unweighed.plan.tree
+  samples = counted.filter_map(member => member.sample(id))
+  tree.cuts.get(id)?.name == row.name
+    and row.depth == tree.depth(id)
+    and row.pool.has_sums_of(samples)
+    and if id == carcass_id {
+      row.pool.lowest is none and row.pool.highest is none
+    } else {
+      row.pool.has_extremes_of(samples)
+    }
+}
+
 fn Batch.pooled_row(self, row: Row, pooled: [Member]) -> PooledRow {
+  spec tree = @unweighed.plan.tree
+  claim every id, cut in tree.cuts {
+    if cut.name == row.name and tree.depth(id) == row.depth { @is_pooled_row(result, id, pooled) }
+  }
+
   id = @unweighed.plan.tree.find(row.name) else panic("each row is one of the tree's cuts")
   var pool = Pool.of(pooled.filter_map(member => member.sample(id)))
   if id == carcass_id { (pool.lowest, pool.highest) = (none, none) }
@@ -123,6 +182,25 @@ fn Batch.pooled_row(self, row: Row, pooled: [Member]) -> PooledRow {
 }
 
 fn Member.sample(self, id: CutId) -> Sample? {
+  // Its weights are this carcass's own readings for the cut, the cut's parent and the whole.
+  spec cuts = @carcass.plan.tree.cuts
+  claim if cuts.get(id) is some(cut) {
+    if @carcass.recorded(cut.name, :weight) is some(weight) {
+      result is some(sample)
+        and sample.tag == @tag
+        and sample.weight == weight
+        and sample.carcass == @carcass.recorded(cuts[carcass_id].name, :weight)
+        and sample.parent
+          == if cut.parent is some(above) {
+            @carcass.recorded(cuts[above].name, :weight)
+          } else {
+            none
+          }
+    } else {
+      result is none
+    }
+  }
+
   parent = @carcass.plan.tree.cuts[id].parent
   Sample {
     tag: @tag,
@@ -133,6 +211,14 @@ fn Member.sample(self, id: CutId) -> Sample? {
 }
 
 fn finished_sample(one: TaggedReport) -> Sample? {
+  claim (result is none) == (one.report.verdict() is :unexplained or one.finished_weight() is none)
+  claim if result is some(sample) {
+    sample.tag == one.tag
+      and one.finished_weight() == sample.weight
+      and sample.parent is none
+      and sample.carcass == one.weight()
+  }
+
   if not one.is_pooled() { return none }
   Sample { tag: one.tag, weight: try one.finished_weight(), parent: none, carcass: one.weight() }
 }

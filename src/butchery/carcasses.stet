@@ -161,6 +161,10 @@ spec fn Carcass.is_output_weighed(self, id: CutId) -> Bool {
   }
 }
 
+internal spec fn Carcass.has_unexplained_weight(self, tolerance: Tolerance) -> Bool {
+  any id in @plan.made { @account(id).is_unexplained(tolerance) }
+}
+
 spec fn Carcass.is_fully_weighed(self) -> Bool {
   every id in @plan.made { @weight(id) is not none }
 }
