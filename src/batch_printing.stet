@@ -51,8 +51,29 @@ fn extreme_text(extreme: TaggedYield?) -> Text {
 }
 
 fn findings(batch: BatchReport) -> Text {
+  // Every gap that's flagged in any carcass is spelled out.
+  claim every one in batch.carcasses, row in one.report.rows {
+    if row.balance is some(balance) and balance.verdict is :unexplained {
+      result.contains(indented(printing.unexplained(row.name, balance)))
+    }
+  }
+
+  // The closing line gives the verdict, as the exit code does.
+  spec ending = ", at a tolerance of {batch.tolerance}."
+  claim match batch.verdict() {
+    :balanced => result.ends_with("All the weight is accounted for" + ending)
+    :waiting => result.ends_with("Nothing is unexplained so far" + ending)
+    :unexplained => result.ends_with("Some weight is unexplained" + ending)
+  }
+
   var lines = List<Text>()
-  for one in batch.carcasses {
+  for at, one in batch.carcasses {
+    invariant every done in batch.carcasses[..at], row in done.report.rows {
+      if row.balance is some(balance) and balance.verdict is :unexplained {
+        lines.has(indented(printing.unexplained(row.name, balance)))
+      }
+    }
+
     if one.report.verdict() is :balanced { continue }
     lines.push(
       "Carcass \"{one.tag}\"{if one.is_pooled() { "" } else { ", left out of the yields" }}:"
@@ -61,6 +82,7 @@ fn findings(batch: BatchReport) -> Text {
   }
 
   lines.push(closing_line(batch.verdict(), batch.tolerance))
+  proof printing.joining_keeps_lines(lines)
   lines.join("\n")
 }
 
