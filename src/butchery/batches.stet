@@ -225,7 +225,18 @@ fn finished_sample(one: TaggedReport) -> Sample? {
 
 // Lists a carcass, and records the sheet's current row for it by the rules for a carcass alone.
 internal fn Batch.record_row(edit self, tag: Str, sheet: csv.Reader) fails FileError {
-  // The row counts for no other carcass.
+  // The row counts for its own carcass, once.
+  spec key = unicode.name_key(tag)
+  claim if succeeds {
+    @members.get(key) is some(member)
+      and sheets.is_row_added(
+        (old @members).get(key)?.carcass else @unweighed,
+        member.carcass,
+        sheet,
+      )
+  }
+
+  // It counts for no other.
   claim every other: Text, cut: Text, measure: Measure {
     is_same_name(other, tag)
       or @recorded(other, cut, measure) == (old self).recorded(other, cut, measure)

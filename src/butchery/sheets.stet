@@ -52,8 +52,24 @@ internal fn has_reading(sheet: csv.Reader) -> Bool {
 
 internal fn record_row(edit carcass: Carcass, sheet: csv.Reader) fails FileError {
   claim identical(carcass.plan, old carcass.plan)
+  claim if succeeds { is_row_added(old carcass, carcass, sheet) }
 
   for measure in Measure.all { record_cell(edit carcass, sheet, measure) }
+}
+
+// Whether every earlier reading is kept, and each cell that isn't blank is its cut's first reading.
+internal spec fn is_row_added(before: Carcass, after: Carcass, sheet: csv.Reader) -> Bool {
+  owner = unicode.trim(sheet.get("cut") else "")
+  (every name: Text, kind: Measure {
+    if before.recorded(name, kind) is some(earlier) { after.recorded(name, kind) == earlier }
+  })
+    and every measure: Measure {
+      written = unicode.trim(sheet.get(measure.name) else "")
+      written.is_empty()
+        or (before.recorded(owner, measure) is none
+          and after.recorded(owner, measure) is some(kept)
+          and read_weight(written) == kept)
+    }
 }
 
 fn record_cell(edit carcass: Carcass, sheet: csv.Reader, measure: Measure) fails FileError {
