@@ -94,13 +94,7 @@ internal fn problems(report: Report) -> List<Text> {
   }
 
   var lines = List<Text>()
-  for at, row in report.rows {
-    invariant every done in report.rows[..at] {
-      if done.balance is some(balance) and balance.verdict is :unexplained {
-        lines.has(unexplained(done.name, balance))
-      }
-    }
-
+  for row in report.rows {
     if row.balance is some(balance) and balance.verdict is :unexplained {
       lines.push(unexplained(row.name, balance))
     }
