@@ -1,6 +1,6 @@
 # cutyield
 
-A library, `butchery`, and a small command for the competing ways to butcher a carcass. It refuses a plan in which two cuts claim the same meat, reports each cut's yield, and flags any weight that cuts, trim and recorded moisture loss don't explain.
+A library, `butchery`, and a small command for the competing ways to butcher a carcass. It refuses a plan in which two cuts claim the same meat, reports each cut's yield, and flags any weight that cuts, trim and recorded moisture loss don't explain. It also pools the yields of a batch of carcasses.
 
 ## The command
 Build it with `stet build -o tmp/cutyield`.
@@ -40,11 +40,11 @@ Some weight is unexplained, at a tolerance of 0.50%.
 
 | Exit code | Meaning |
 |-|-|
-| 0 | The plan is accepted, and for `report`, all the weight is accounted for. |
+| 0 | The plan is accepted, and for `report` and `batch`, all the weight is accounted for. |
 | 1 | The plan has a clash, or some weight is unexplained. |
 | 2 | A file or an option is wrong. |
 | 3 | Nothing is unexplained so far, but there's more to weigh. |
-| 101 | The output couldn't be written, as on a full disk. A report that has unexplained weight still exits with 1. |
+| 101 | The output couldn't be written, as on a full disk. A report or a batch that isn't balanced still exits with 1 or 3. |
 
 ## The files
 **The cuts** ([example](examples/pork.cuts)) are the muscles, with any portions after a colon, and then the carcass, with each cut indented below its parent.
@@ -88,6 +88,58 @@ Leave a weight blank, or leave its row out. It's never guessed, and a yield that
 - If a finished cut has no weight, that check is `waiting`, unless the other parts are already too heavy, which is flagged at once.
 - Trim or moisture that wasn't recorded explains nothing, so it shows up as a gap.
 
+## A batch of carcasses
+`batch` takes one or more weights files for carcasses that were all cut to one plan.
+
+```
+$ cd examples
+$ ../tmp/cutyield batch pork.cuts steaks.plan side-17.csv week.csv --tolerance 0.5%
+Carcass      Weight  Cut yield
+side-17.csv  42.000     84.17%  unexplained
+18           40.000     86.25%  balanced
+19           45.000          -  waiting
+
+Cut                   Weighed    Mean  Of parent  Of carcass       Lowest      Highest
+Pork side                   2  42.500          -     100.00%            -            -
+  Shoulder                  2  10.750     25.29%      25.29%  25.00% (18)  25.56% (19)
+  Belly                     2   6.100     14.35%      14.35%  14.00% (19)  14.75% (18)
+  Loin                      2  10.400     24.47%      24.47%  24.00% (18)  24.89% (19)
+    Rack                    2   3.650     35.10%       8.59%   8.50% (18)   8.67% (19)
+    Loin steaks             2   4.350     41.83%      10.24%  10.00% (18)  10.44% (19)
+    Whole tenderloin        2   0.550      5.29%       1.29%   1.25% (18)   1.33% (19)
+  Leg                       2  12.750     30.00%      30.00%  29.56% (19)  30.50% (18)
+    Ham                     2   8.950     70.20%      21.06%  20.67% (19)  21.50% (18)
+    Rump roast              1   2.100     17.21%       5.25%   5.25% (18)   5.25% (18)
+All finished cuts           1  34.500          -      86.25%  86.25% (18)  86.25% (18)
+
+Finished cuts            106.150
+Trim                      15.500
+Moisture loss              2.300
+Gaps within tolerance      0.100
+Left for unweighed cuts    2.300
+Unexplained loss           0.650
+
+Carcass "side-17.csv", left out of the yields:
+  UNEXPLAINED: 0.650 is missing from "Loin", which weighed 10.200.
+    It gave 7.750 of cuts, 1.700 of trim and 0.100 of moisture loss.
+  Still to weigh: "Leg"
+Carcass "19":
+  Still to weigh: "Rump roast"
+Some weight is unexplained, at a tolerance of 0.50%.
+```
+
+A file may have one more column, `carcass`, with each row's tag ([example](examples/week.csv)). A file without it is one carcass, tagged with the file's name as you gave it. Tags match as names do, so one carcass's rows can be in several files, and a row with just a tag lists its carcass. Whatever `report` refuses is refused, including a carcass's reading given twice in any of the files. So is a reading with a blank tag, and a file that has the column but no tag.
+
+Each carcass is judged alone, as `report` would judge it. The closing line and the exit code are for unexplained weight if any carcass has some, and otherwise for waiting if any waits.
+
+- `Cut yield` is all of a carcass's finished cuts as a share of its weight.
+- The second table leaves out every carcass that has unexplained weight. One that's waiting counts wherever it has the weights. `Weighed` is how many have that cut's weight, and `Mean` is the mean of those weights.
+- `Of parent` and `Of carcass` are a sum of weights over a sum of weights, from just the carcasses that have that yield. They aren't averages of percentages.
+- `Lowest` and `Highest` are the extremes of the yield of the carcass, compared as printed. A tie goes to the carcass that's listed first.
+- `All finished cuts` takes them as one cut, which is weighed only where every one of them is.
+- A figure with nothing to rest on is `-`. Each is rounded once, with a tie going up.
+- The totals count every carcass, even an unexplained one.
+
 ## The library
 Add it to another project with `stet add PATH/src/butchery shop/butchery`. It only computes, and touches no files.
 
@@ -115,6 +167,22 @@ fn main() {
 
 `report.rows` has each cut's yields and balance, and `Tree.add_section` adds a section. `read_tree`, `read_plan` and `read_weights` take the text of the three files. [butchery.stet](src/butchery/butchery.stet) lists every public type.
 
+A `Batch` takes the same readings, each with a tag. `read_batch` makes one from the names and texts of weights files.
+
+```stet
+var batch = Batch.new(plan)
+batch.record("A1", "Loin", :weight, 10)
+batch.record("A1", "Roast", :weight, 10)
+batch.add("A2")  // This lists a carcass that has no readings yet.
+
+report = batch.report(:percent(1))
+for row in report.rows {
+  if row.pool.of_carcass is some(share) { Console.print("{row.name}: {share}") }  // Roast: 100.00%
+}
+```
+
+`report.carcasses` has each one's `tag`, own `report`, `weight()` and `cut_yield()`. The rest is in `rows`, `finished_cuts`, `totals` and `verdict()`. A batch's yields are of the type `Yield`, which counts in `hundredths` of a percent, since they can be too large for a `Percent`.
+
 ## What's proved, and what's tested
 These are proved for every call that returns.
 
@@ -141,6 +209,15 @@ These are proved for every call that returns.
 - Once `cutyield report` has made a report, it's at the tolerance in its options, and the exit code is 0, 1 or 3 as in the table above, unless the output is lost.
 - The text that goes below the tables has the `UNEXPLAINED` lines of every flagged parent, and ends with the closing line for the report's verdict. The wording of the `UNEXPLAINED` lines, and that the command prints this text, are only tested.
 
+**A batch,** in terms of the readings that were recorded
+- `record` stores its reading under its tag, and changes no other reading of any carcass. One that's refused changes nothing. That it accepts every good reading is only tested.
+- When a row of a weights file is accepted for a tag, each cell that isn't blank becomes that carcass's first reading of its kind. No earlier reading is replaced, and no other carcass's changes. That every row is read, and under the right tag, is only tested.
+- Each carcass has the very report that it would get alone. The batch is `unexplained` exactly when some carcass is, and `balanced` exactly when all of them are. Each total is the sum of the carcasses' totals of that kind.
+- A cut yield is the carcass's total of finished cuts over its weight, to the nearest hundredth of a percent. There's none exactly when one of those weights is missing, or the carcass weighs 0.
+- Each planned cut has one pooled row, in a report's order. Its count, mean, yields and extremes are as described above, from the readings of exactly the carcasses that have no unexplained weight. So are those of all the finished cuts.
+- A pooled yield uses only carcasses that have both weights, and lies between their lowest and highest yields, as printed.
+- Once `cutyield batch` has made its report, that's at the tolerance in its options, and the exit code follows its verdict, unless the output is lost. The text that goes below the tables has the `UNEXPLAINED` lines of every flagged parent, and ends with the closing line for that verdict. That they're under the right carcass, and that the command prints this text, are only tested.
+
 **Only tested**
 - Which portions a name stands for when a cut lists it. A muscle's name is proved to stand for its portions when it's added, but not after later muscles are, and nothing is proved of a name like `loin eye/center`. The same goes for the name that a portion has in a clash, or in the unused meat.
 - That adding a muscle leaves the earlier cuts as they were.
@@ -148,6 +225,6 @@ These are proved for every call that returns.
 - How a balance's `parts` are split among cuts, trim and moisture, which the `UNEXPLAINED` lines print.
 - The rest of reading the files and the options, the rest of the printed text, and the other exit codes. The other proofs start from the tree, the names and the readings that the files were read as.
 
-Clashes, unused meat and whole reports are also compared with separate models on random trees, at tolerances that are weights and percentages. The built command is run on 100,000 cuts, and on 2,000 levels.
+Clashes, unused meat, whole reports and whole batches are also compared with separate models on random trees, at tolerances that are weights and percentages. The built command is run on 100,000 cuts, on 2,000 levels, and on 10,000 carcasses of 40 cuts.
 
 Some indexes and sums are checked as the program runs. One that was out of range would stop it, and not give a wrong answer.

@@ -650,3 +650,46 @@ test "batch needs a weights file and a good tolerance" with scenarios {
     expect result.exit_code == 2 and result.stdout.is_empty()
   })
 }
+
+const week = """
+  Carcass      Weight  Cut yield
+  side-17.csv  42.000     84.17%  unexplained
+  18           40.000     86.25%  balanced
+  19           45.000          -  waiting
+
+  Cut                   Weighed    Mean  Of parent  Of carcass       Lowest      Highest
+  Pork side                   2  42.500          -     100.00%            -            -
+    Shoulder                  2  10.750     25.29%      25.29%  25.00% (18)  25.56% (19)
+    Belly                     2   6.100     14.35%      14.35%  14.00% (19)  14.75% (18)
+    Loin                      2  10.400     24.47%      24.47%  24.00% (18)  24.89% (19)
+      Rack                    2   3.650     35.10%       8.59%   8.50% (18)   8.67% (19)
+      Loin steaks             2   4.350     41.83%      10.24%  10.00% (18)  10.44% (19)
+      Whole tenderloin        2   0.550      5.29%       1.29%   1.25% (18)   1.33% (19)
+    Leg                       2  12.750     30.00%      30.00%  29.56% (19)  30.50% (18)
+      Ham                     2   8.950     70.20%      21.06%  20.67% (19)  21.50% (18)
+      Rump roast              1   2.100     17.21%       5.25%   5.25% (18)   5.25% (18)
+  All finished cuts           1  34.500          -      86.25%  86.25% (18)  86.25% (18)
+
+  Finished cuts            106.150
+  Trim                      15.500
+  Moisture loss              2.300
+  Gaps within tolerance      0.100
+  Left for unweighed cuts    2.300
+  Unexplained loss           0.650
+
+  Carcass "side-17.csv", left out of the yields:
+    UNEXPLAINED: 0.650 is missing from "Loin", which weighed 10.200.
+      It gave 7.750 of cuts, 1.700 of trim and 0.100 of moisture loss.
+    Still to weigh: "Leg"
+  Carcass "19":
+    Still to weigh: "Rump roast"
+  Some weight is unexplained, at a tolerance of 0.50%.
+
+  """
+
+test "batch prints what README.md shows" with scenarios {
+  with_examples(() => {
+    expect run_command("batch pork.cuts steaks.plan side-17.csv week.csv --tolerance 0.5%")
+      == CommandResult { exit_code: 1, stdout: week }
+  })
+}
