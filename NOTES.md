@@ -1,7 +1,7 @@
 # Notes
 
 ## Open questions about the spec
-There are none.
+- **Should a price count for a cut that the plan breaks down?** The ticket on prices adds up "every cut in the plan that has a price". But one list serves every plan, so it may price both the Loin and the Roast that's cut from it, and adding both would put the same meat in the totals twice. Rule 5 forbids that, and was kept. So only finished cuts count, in `Priced cuts` and in `Value`, and a broken-down cut's price is passed over, whether or not that cut was weighed. Its cuts don't inherit the price.
 
 ## Rules that must always hold
 1. No plan has two cuts that claim the same meat, however far apart they sit in the tree, unless one is cut from the other.
@@ -19,6 +19,8 @@ There are none.
 13. A carcass has the same verdict in a batch as alone, so one's excess never hides another's loss.
 14. A pooled yield uses only carcasses that have both weights, and lies between their lowest and highest yields.
 15. In a batch, each reading counts for its own carcass, once.
+16. Prices never change a yield, a gap or a verdict.
+17. The value is exact to its last place, at any allowed weights and prices.
 
 ## Other rules
 - A cut's name is unique in its whole tree. Names match whatever their case and outer spaces.
@@ -45,3 +47,7 @@ There are none.
 - A reading whose tag is blank is refused by its line, even if the file has no tag at all. A row with neither a tag nor a reading is passed over.
 - A whole that weighs 0 gives no yield, so that carcass is left out of that pooled yield. Its cut still counts in `Weighed` and `Mean`.
 - A batch with no carcass, which only the library can make, is balanced and has no yields.
+- A row of a price list whose price is blank is passed over, even if its cut is unknown or is priced on another row.
+- A price list is checked whole, whatever the plan. So a bad or repeated price is refused even for a cut outside the plan, and even if both prices are the same. Through the library, a new price replaces the old.
+- A price list with only its header is accepted. If no finished cut has a price, the value is 0.00.
+- An unweighed finished cut whose price is 0 still makes the value `-`.
