@@ -10,6 +10,7 @@ import ./files
 import ./pieces
 import ./plans
 import ./pools
+import ./prices
 import ./reports
 import ./sheets
 import ./totals
@@ -41,6 +42,10 @@ pub type RecordError = carcasses.RecordError
 
 pub type Report = reports.Report
 pub type Row = reports.Row
+
+pub type Price = prices.Price
+pub type PriceList = prices.PriceList
+pub type PriceError = prices.PriceError
 
 pub type Batch = batches.Batch
 pub type TagError = batches.TagError
