@@ -10,6 +10,7 @@ import ./files
 import ./pieces
 import ./plans
 import ./pools
+import ./price_sheets
 import ./prices
 import ./reports
 import ./sheets
@@ -69,6 +70,11 @@ pub fn read_plan(take tree: Tree, text: Str) -> Plan fails PlanError { files.rea
 // Reads CSV that has the columns cut and weight, and perhaps trim and moisture.
 pub fn read_weights(take plan: Plan, text: Str) -> Carcass fails FileError {
   sheets.read_weights(plan, text)
+}
+
+// Reads CSV that has just the columns cut and price. It may price any cut in the tree.
+pub fn read_prices(take tree: Tree, text: Str) -> PriceList fails FileError {
+  price_sheets.read_prices(tree, text)
 }
 
 // Reads weights files that may also have the column carcass, with each row's tag. A file without it

@@ -4,7 +4,7 @@ import unicode
 import ./carcasses { Carcass, Measure }
 import ./files { FileError }
 import ./plans { Plan }
-import ./weights { read_weight }
+import ./weights { Weight, read_weight }
 
 internal fn read_weights(take plan: Plan, text: Str) -> Carcass fails FileError {
   var carcass = Carcass.new(plan)
@@ -15,8 +15,7 @@ internal fn read_weights(take plan: Plan, text: Str) -> Carcass fails FileError 
 
 // Reads the header. The labels are the columns that may say whose readings a row has.
 internal fn open_sheet(text: Str, labels: [Str]) -> csv.Reader fails FileError {
-  var sheet = csv.named_reader(text, ',') catch e { fail csv_error(e) }
-  sheet.rename_columns(name => unicode.name_key(name)) catch e { fail csv_error(e) }
+  sheet = open_csv(text)
   if not sheet.names.has("cut") or not sheet.names.has("weight") {
     fail FileError {
       line: sheet.line,
@@ -33,6 +32,13 @@ internal fn open_sheet(text: Str, labels: [Str]) -> csv.Reader fails FileError {
     }
   }
 
+  sheet
+}
+
+// Reads a header, whose names match whatever their case and outer spaces.
+internal fn open_csv(text: Str) -> csv.Reader fails FileError {
+  var sheet = csv.named_reader(text, ',') catch e { fail csv_error(e) }
+  sheet.rename_columns(name => unicode.name_key(name)) catch e { fail csv_error(e) }
   sheet
 }
 
@@ -94,10 +100,7 @@ fn record_cell(edit carcass: Carcass, sheet: csv.Reader, measure: Measure) fails
 
   line = sheet.line
   cut = unicode.trim(sheet.get("cut") else panic("the header was checked"))
-  reading = read_weight(cell) else fail FileError {
-    line,
-    message: "\"{cell}\" isn't a number from 0 to 100000000 with at most three decimal places",
-  }
+  reading = read_number(cell, line)
 
   // A second reading could be a correction or another piece, and a wrong guess would lose weight.
   if carcass.recorded(cut, measure) is not none {
@@ -105,4 +108,11 @@ fn record_cell(edit carcass: Carcass, sheet: csv.Reader, measure: Measure) fails
   }
 
   carcass.record(cut, measure, reading) catch e { fail FileError { line, message: "{e}" } }
+}
+
+internal fn read_number(cell: Str, line: Int) -> Weight fails FileError {
+  read_weight(cell) else fail FileError {
+    line,
+    message: "\"{cell}\" isn't a number from 0 to 100000000 with at most three decimal places",
+  }
 }
