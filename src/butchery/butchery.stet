@@ -16,6 +16,7 @@ import ./reports
 import ./sheets
 import ./totals
 import ./trees
+import ./valuations
 import ./weights
 import ./yields
 
@@ -47,6 +48,8 @@ pub type Row = reports.Row
 pub type Price = prices.Price
 pub type PriceList = prices.PriceList
 pub type PriceError = prices.PriceError
+pub type Valuation = valuations.Valuation
+pub type Money = valuations.Money
 
 pub type Batch = batches.Batch
 pub type TagError = batches.TagError

@@ -454,3 +454,41 @@ test "batches that mix verdicts, or have a carcass that weighs nothing, are well
 
   expect mixed > 20 and weightless > 20
 }
+
+// The prices are in thousandths, and there's one entry for each cut in the tree.
+fn model_valuation(cuts: [ModelCut], prices: [Int?]) -> Valuation {
+  finished = family(cuts, 0).filter(id => is_made(cuts, id) and made_children(cuts, id).is_empty())
+  priced = finished.filter(id => prices[id] is not none)
+  unpriced = finished.filter(id => prices[id] is none)
+  Valuation {
+    priced: Amount.units(priced.filter_map(id => cuts[id].weight).sum()),
+    unpriced: Amount.units(unpriced.filter_map(id => cuts[id].weight).sum()),
+    value: model_value(priced.map(id => (cuts[id].weight, prices[id]))),
+    no_price: unpriced.map(id => "{id}"),
+  }
+}
+
+fn model_value(pairs: [(Int?, Int?)]) -> Money? {
+  var millionths: i128 = 0
+  for (weight, price) in pairs { millionths += i128(try weight) * i128(try price) }
+  Money { hundredths: (millionths / 5000 + 1) / 2 }
+}
+
+test "any price list gives the model's value, and no weight is counted twice" (seed: u64) {
+  var rng = random.new(seed), cuts = random_plan(edit rng)
+  weigh(edit cuts, edit rng, step: each(1, 2500, 999_999_937))
+  highest = each(4, 20_000, 100_000_000_000)
+
+  // Primals and cuts outside the plan get prices too.
+  var prices = List<Int?>(), text = "cut,price"
+  for id in 0..cuts.size {
+    price: Int? = if rng.below(4) > 0 { rng.below(highest + 1) } else { none }
+    prices.push(price)
+    text += if price is some(units) { "\n{id},{Amount.units(units)}" } else { "\n{id}," }
+  }
+
+  report = checked_report(cuts, :weight(0))
+  valuation = Valuation.new(report, read_prices(plan_for(cuts).tree, text))
+  expect valuation == model_valuation(cuts, prices)
+  expect valuation.priced + valuation.unpriced == report.totals.cuts
+}

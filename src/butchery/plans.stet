@@ -3,7 +3,7 @@ import ./trees { CutId, PortionId, Tree, carcass_id, holds, is_child }
 
 part proofs/plans
 
-pub type Plan { internal readonly tree: Tree, internal readonly made: Set<CutId> }
+pub type Plan { pub readonly tree: Tree, internal readonly made: Set<CutId> }
   // However far apart two cuts are, they share no meat unless one is cut from the other.
   claim every a: CutId, b: CutId, portion: PortionId { not is_clash(@tree, @made, a, b, portion) }
 
