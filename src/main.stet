@@ -1,5 +1,5 @@
 // The cutyield command, which drives the library from files.
-import butchery { Batch, Carcass, Plan, Tolerance, Verdict, WeightsFile }
+import butchery { Batch, Carcass, Plan, PriceList, Tolerance, Valuation, Verdict, WeightsFile }
 import cli
 import io
 import system
@@ -14,16 +14,22 @@ type Command =
   // show yields and gaps
   | report(cuts: cli.File, plan: cli.File, weights: cli.File, ReportOptions)
   // show the usual yields of many carcasses, and which are off
-  | batch(cuts: cli.File, plan: cli.File, weights: Files, ReportOptions)
+  | batch(cuts: cli.File, plan: cli.File, weights: Files, BatchOptions)
 
 type Files = List<cli.File> where it.size > 0
 
 data ReportOptions {
   tolerance: Tolerance = :weight(0),  // the gap to allow in each parent, such as 0.05 or 0.5%
+  prices: cli.File?,                  // a price list, to put a value on the cuts
+}
+
+data BatchOptions {
+  tolerance: Tolerance = :weight(0),  // the gap to allow in each parent, such as 0.05 or 0.5%
 }
 
 Options is cli.Cli { command as "COMMAND" }
-ReportOptions is cli.Cli { tolerance as "-t --tolerance GAP" }
+ReportOptions is cli.Cli { tolerance as "-t --tolerance GAP", prices as "--prices FILE" }
+BatchOptions is cli.Cli { tolerance as "-t --tolerance GAP" }
 
 const exit_ok: u8 = 0
 const exit_flagged: u8 = 1
@@ -54,6 +60,11 @@ fn load_plan(cuts: cli.File, plan: cli.File) -> Plan {
 fn load_weights(take plan: Plan, weights: cli.File) -> Carcass {
   text = read_input(weights)
   butchery.read_weights(plan, text) catch e { fail Failure.bad_input("{weights.text()}: {e}") }
+}
+
+fn load_prices(plan: Plan, prices: cli.File) -> PriceList {
+  text = read_input(prices)
+  butchery.read_prices(plan.tree, text) catch e { fail Failure.bad_input("{prices.text()}: {e}") }
 }
 
 fn load_batch(take plan: Plan, weights: [cli.File]) -> Batch {
@@ -90,9 +101,11 @@ fn run(command: Command) -> u8 {
       Console.print(printing.accepted(load_plan(cuts, plan)))
       exit_ok
     }
-    :report(cuts, plan, weights, options) => {
-      report = load_weights(load_plan(cuts, plan), weights).report(options.tolerance)
-      Console.print(printing.report_text(report))
+    :report(cuts, plan_file, weights, options) => {
+      plan = load_plan(cuts, plan_file)
+      prices = options.prices.map(file => load_prices(plan, file))
+      report = load_weights(plan, weights).report(options.tolerance)
+      Console.print(printing.report_text(report, prices.map(list => Valuation.new(report, list))))
       exit_code(report.verdict())
     }
     :batch(cuts, plan, weights, options) => {

@@ -693,3 +693,221 @@ test "batch prints what README.md shows" with scenarios {
       == CommandResult { exit_code: 1, stdout: week }
   })
 }
+
+// Reports on a small side with a price list, given the rows of its weights file.
+fn priced_side(plan: Str, rows: [Str], prices: Str, options: Str = "") -> CommandResult {
+  write_file("side.cuts", batch_cuts)
+  write_file("side.plan", plan)
+  write_file("side.csv", "cut,weight,trim,moisture\n{rows.join("\n")}\n")
+  write_file("prices.csv", prices)
+  run_command("report side.cuts side.plan side.csv --prices prices.csv{options}")
+}
+
+// Reports on a balanced side that's cut into a roast, a fillet and a leg.
+fn priced_roast(prices: Str) -> CommandResult {
+  rows: List<Str> = ["Side,20,0.5,0.5", "Loin,8,1,", "Roast,6,,", "Fillet,1,,", "Leg,11,,"]
+  priced_side("Roast\nFillet\nLeg\n", rows, prices)
+}
+
+const all_priced = """
+  Cut         Weight  Of parent  Of carcass   Trim  Moisture    Gap
+  Side        20.000          -     100.00%  0.500     0.500  0.000  balanced
+    Loin       8.000     40.00%      40.00%  1.000     0.000  0.000  balanced
+      Roast    6.000     75.00%      30.00%
+      Fillet   1.000     12.50%       5.00%
+    Leg       11.000     55.00%      55.00%
+
+  Priced cuts    18.000
+  Unpriced cuts   0.000
+  Trim            1.500
+  Moisture loss   0.500
+
+  Value: 184.89
+
+  All the weight is accounted for, at a tolerance of 0.000.
+
+  """
+
+test "report values a side, and passes over a price outside the plan" with scenarios {
+  with_examples(() => {
+    expect priced_roast("cut,price\nRoast,12.50\nSteaks,15\nFillet,22\nLeg,7.99\n")
+      == CommandResult { stdout: all_priced }
+  })
+}
+
+const whole_primals = """
+  Cut     Weight  Of parent  Of carcass   Trim  Moisture    Gap
+  Side    20.000          -     100.00%  0.500     0.500  0.000  balanced
+    Loin   8.000     40.00%      40.00%
+    Leg   11.000     55.00%      55.00%
+
+  Priced cuts    19.000
+  Unpriced cuts   0.000
+  Trim            0.500
+  Moisture loss   0.500
+
+  Value: 78.00
+
+  All the weight is accounted for, at a tolerance of 0.000.
+
+  """
+
+test "a primal that's left whole has its price, and 0 is a price" with scenarios {
+  with_examples(() => {
+    rows: List<Str> = ["Side,20,0.5,0.5", "Loin,8,,", "Leg,11,,"]
+    prices = "Price,Cut\r\n9.75, LOIN \r\n12.50,Roast\r\n0,leg\r\n"
+    expect priced_side("Loin\nLeg\n", rows, prices) == CommandResult { stdout: whole_primals }
+  })
+}
+
+const valued_with_gap = """
+  Cut         Weight  Of parent  Of carcass   Trim  Moisture    Gap
+  Side        20.000          -     100.00%  0.500     0.500  0.002  balanced
+    Loin       8.000     40.00%      40.00%  1.100     0.000  0.397  unexplained
+      Steaks   5.502     68.78%      27.51%
+      Fillet   1.001     12.51%       5.01%
+    Leg       10.998     54.99%      54.99%
+
+  Priced cuts             6.503
+  Unpriced cuts          10.998
+  Trim                    1.600
+  Moisture loss           0.500
+  Gaps within tolerance   0.002
+  Unexplained loss        0.397
+
+  Value: 12.01
+  No price: "Leg"
+
+  UNEXPLAINED: 0.397 is missing from "Loin", which weighed 8.000.
+    It gave 6.503 of cuts, 1.100 of trim and 0.000 of moisture loss.
+  Some weight is unexplained, at a tolerance of 0.050.
+
+  """
+
+test "a side with unexplained weight still gets its value" with scenarios {
+  with_examples(() => {
+    rows: List<Str> = [
+      "Side,20,0.5,0.5", "Loin,8,1.1,", "Steaks,5.502,,", "Fillet,1.001,,", "Leg,10.998,,",
+    ]
+    prices = "cut,price\nSteaks,2\nFillet,1\nLeg,\n"
+    expect priced_side("Steaks\nFillet\nLeg\n", rows, prices, " --tolerance 0.05")
+      == CommandResult { exit_code: 1, stdout: valued_with_gap }
+  })
+}
+
+const priced_but_unweighed = """
+  Cut         Weight  Of parent  Of carcass   Trim  Moisture    Gap
+  Side        20.000          -     100.00%  0.500     0.500  0.000  balanced
+    Loin       8.000     40.00%      40.00%  1.000     0.000  1.000  waiting
+      Roast    6.000     75.00%      30.00%
+      Fillet       -          -           -
+    Leg       11.000     55.00%      55.00%
+
+  Priced cuts              17.000
+  Unpriced cuts             0.000
+  Trim                      1.500
+  Moisture loss             0.500
+  Left for unweighed cuts   1.000
+
+  Value: -
+
+  Still to weigh: "Fillet"
+  Nothing is unexplained so far, at a tolerance of 0.000.
+
+  """
+
+test "there's no value until every priced cut is weighed" with scenarios {
+  with_examples(() => {
+    rows: List<Str> = ["Side,20,0.5,0.5", "Loin,8,1,", "Roast,6,,", "Leg,11,,"]
+    prices = "cut,price\nRoast,12.50\nFillet,22\nLeg,7.99\n"
+    expect priced_side("Roast\nFillet\nLeg\n", rows, prices)
+      == CommandResult { exit_code: 3, stdout: priced_but_unweighed }
+  })
+}
+
+const unpriced_and_unweighed = """
+  Cut         Weight  Of parent  Of carcass   Trim  Moisture    Gap
+  Side        20.000          -     100.00%  0.500     0.500  2.000  waiting
+    Loin           -          -           -  0.000     0.000
+      Roast    6.000          -      30.00%
+      Fillet       -          -           -
+    Leg       11.000     55.00%      55.00%
+
+  Priced cuts               6.000
+  Unpriced cuts            11.000
+  Trim                      0.500
+  Moisture loss             0.500
+  Left for unweighed cuts   2.000
+
+  Value: 75.00
+  No price: "Fillet", "Leg"
+
+  Still to weigh: "Loin", "Fillet"
+  Nothing is unexplained so far, at a tolerance of 0.000.
+
+  """
+
+test "the value doesn't wait for a cut that has no price" with scenarios {
+  with_examples(() => {
+    rows: List<Str> = ["Side,20,0.5,0.5", "Roast,6,,", "Leg,11,,"]
+    prices = "cut,price\nRoast,12.50\n"
+    expect priced_side("Roast\nFillet\nLeg\n", rows, prices)
+      == CommandResult { exit_code: 3, stdout: unpriced_and_unweighed }
+  })
+}
+
+const heaviest_side = """
+  Cut         Weight  Of parent  Of carcass  Trim  Moisture  Gap
+  Side  99999999.999          -     100.00%
+
+  Priced cuts    99999999.999
+  Unpriced cuts         0.000
+  Trim                  0.000
+  Moisture loss         0.000
+
+  Value: 1234567890087654.32
+
+  All the weight is accounted for, at a tolerance of 0.000.
+
+  """
+
+test "the value is exact at a weight near the limit" with scenarios {
+  with_examples(() => {
+    rows: List<Str> = ["Side,99999999.999,,"]
+    prices = "cut,price\nSide,12345678.901\n"
+    expect priced_side("Side\n", rows, prices) == CommandResult { stdout: heaviest_side }
+  })
+}
+
+test "a price for a cut that's broken down doesn't count its meat twice" with scenarios {
+  with_examples(() => {
+    parent = each("Loin", "Side")
+    expect priced_roast("cut,price\n{parent},9.75\nRoast,12.50\nFillet,22\nLeg,7.99\n")
+      == CommandResult { stdout: all_priced }
+  })
+}
+
+test "a bad price list is refused by its line, even for a cut outside the plan" with scenarios {
+  with_examples(() => {
+    expect priced_roast("cut,price\nRoast,12.50\nSteaks,15\nsteaks,15\n")
+      == bad_input(`prices.csv: line 4: the price of "steaks" is given twice`)
+    expect priced_roast("cut,price\nRoast,12.50\nFilet,22\n")
+      == bad_input(`prices.csv: line 3: there is no cut called "Filet"`)
+    expect priced_roast("cut,price\nSteaks,-1\n") == bad_input(
+      `prices.csv: line 2: "-1" isn't a number from 0 to 100000000 with at most three decimal places`
+    )
+    expect priced_roast("cut,cost\nRoast,12.50\n")
+      == bad_input("prices.csv: line 1: expected a header with just cut and price")
+    expect run_command("report side.cuts side.plan side.csv --prices x")
+      == bad_input("x: no such file or folder")
+  })
+}
+
+test "check and batch don't take prices" with scenarios {
+  with_examples(() => {
+    write_file("prices.csv", "cut,price\nHam,8\n")
+    words = each("check pork.cuts steaks.plan", "batch pork.cuts steaks.plan side-17.csv")
+    expect run_command("{words} --prices prices.csv")
+      == bad_input("unknown option --prices (see --help)")
+  })
+}

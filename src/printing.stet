@@ -1,5 +1,7 @@
 // Words the library's answers for a terminal.
-import butchery { Amount, Balance, Percent, Plan, Report, Row, Tolerance, Totals, Verdict }
+import butchery {
+  Amount, Balance, Percent, Plan, Report, Row, Tolerance, Totals, Valuation, Verdict,
+}
 import unicode
 
 pub fn accepted(plan: Plan) -> Text {
@@ -9,8 +11,10 @@ pub fn accepted(plan: Plan) -> Text {
   text
 }
 
-pub fn report_text(report: Report) -> Text {
-  "{yield_table(report.rows)}\n{totals_table(report.totals)}\n{findings(report)}"
+pub fn report_text(report: Report, valuation: Valuation?) -> Text {
+  var text = "{yield_table(report.rows)}\n{totals_table(report.totals, valuation)}\n"
+  if valuation is some(known) { text += "{value_paragraph(known)}\n" }
+  text + findings(report)
 }
 
 fn yield_table(rows: [Row]) -> Text {
@@ -42,12 +46,15 @@ fn percent(share: Percent?) -> Text {
   if share is some(known) { "{known}%" } else { "-" }
 }
 
-internal fn totals_table(totals: Totals) -> Text {
-  var lines: List<List<Text>> = [
-    ["Finished cuts", "{totals.cuts}"],
-    ["Trim", "{totals.trim}"],
-    ["Moisture loss", "{totals.moisture}"],
-  ]
+internal fn totals_table(totals: Totals, valuation: Valuation? = none) -> Text {
+  var lines: List<List<Text>> = if valuation is some(known) {
+    [["Priced cuts", "{known.priced}"], ["Unpriced cuts", "{known.unpriced}"]]
+  } else {
+    [["Finished cuts", "{totals.cuts}"]]
+  }
+
+  lines.push(["Trim", "{totals.trim}"])
+  lines.push(["Moisture loss", "{totals.moisture}"])
 
   gaps: List<(Str, Amount)> = [
     ("Gaps within tolerance", totals.tolerated),
@@ -62,6 +69,14 @@ internal fn totals_table(totals: Totals) -> Text {
 
   unicode.format_table(lines, [:left, :right])
 }
+
+fn value_paragraph(valuation: Valuation) -> Text {
+  var text: Text = if valuation.value is some(value) { "Value: {value}\n" } else { "Value: -\n" }
+  if not valuation.no_price.is_empty() { text += "No price: {name_list(valuation.no_price)}\n" }
+  text
+}
+
+fn name_list(names: [Text]) -> Text { names.map(name => "\"{name}\"").join(", ") }
 
 fn findings(report: Report) -> Text {
   // Every gap that's flagged is spelled out.
@@ -100,8 +115,8 @@ internal fn problems(report: Report) -> List<Text> {
     }
   }
 
-  to_weigh = report.still_to_weigh().map(name => "\"{name}\"")
-  if not to_weigh.is_empty() { lines.push("Still to weigh: {to_weigh.join(", ")}") }
+  to_weigh = report.still_to_weigh()
+  if not to_weigh.is_empty() { lines.push("Still to weigh: {name_list(to_weigh)}") }
   lines
 }
 
