@@ -36,6 +36,22 @@ expect_line out 'Unexplained excess  *-4999999999999.999'
 expect_exit 1 batch cuts plan weights
 expect_line out 'weights  *0.001  *500000000000000000.00%  unexplained'
 
+# Nor do they at the highest prices, and the value is exact to its last place.
+{ echo cut,price; sed -n 's/^ \(.*\):.*/\1,100000000/p' cuts; } > prices
+expect_exit 1 report cuts plan weights --prices prices
+expect_line out 'Priced cuts  *5000000000000.000'
+expect_line out 'Value: 500000000000000000000.00'
+sed 's/,100000000$/,99999999.999/' weights > odd-weights
+sed 's/,100000000$/,99999999.999/' prices > odd-prices
+expect_exit 1 report cuts plan odd-weights --prices odd-prices
+expect_line out 'Value: 499999999990000000000.05'
+
+# With only the steaks priced, all 50,000 roasts are named.
+grep -v Roast prices > steak-prices
+expect_exit 1 report cuts plan weights --prices steak-prices
+expect_line out 'Unpriced cuts  *5000000000000.000'
+[ "$(grep '^No price: "Roast 1", .*, "Roast 50000"$' out | tr , '\n' | wc -l)" = 50000 ]
+
 # A year's 10,000 carcasses of 40 cuts, from that same tree, are as heavy as they can be. Only the
 # last has a gap, which is in a second file.
 seq 40 | sed 's/.*/Roast &/' > year.plan
@@ -77,6 +93,13 @@ echo 'Cut 2000' > plan
 printf 'cut,weight\nSide,10\nCut 2000,9\n' > weights
 expect_exit 1 report cuts plan weights
 expect_line out 'Unexplained loss  *1.000'
+
+# Though every level has a price, the meat is valued once.
+{ echo cut,price; seq 2000 | sed 's/.*/Cut &,2/'; } > prices
+{ printf 'cut,weight\nSide,10\n'; seq 2000 | sed 's/.*/Cut &,10/'; } > weights
+expect_exit 0 report cuts plan weights --prices prices
+expect_line out 'Priced cuts  *10.000'
+expect_line out 'Value: 20.00'
 
 # With no gap, it still waits for each of the 1,999 levels in between.
 printf 'cut,weight\nSide,10\nCut 2000,10\n' > weights
