@@ -113,6 +113,7 @@ pub fn Carcass.report(self, tolerance: Tolerance) -> Report {
   }
 
   claim if @weight(carcass_id) is some(weight) { result.totals.sum() == weight.units }
+  claim result.totals.cuts.units == result.rows.sum(row => row.finished_weight())
 
   piece = @piece(carcass_id)
   proof plans.family_is_the_plan(@plan)
@@ -126,6 +127,7 @@ pub fn Carcass.report(self, tolerance: Tolerance) -> Report {
 
   report = Report.of(piece, tolerance)
   proof rows_give_the_verdict(self, report.rows, tolerance)
+  proof rows_give_the_cuts(self, report.rows, tolerance)
   prove if report.verdict() is :balanced { @is_all_there(tolerance) } by {
     small_gaps_lose_little(self, report.totals, tolerance)
   }

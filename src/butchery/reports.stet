@@ -81,6 +81,11 @@ pub fn Report.still_to_weigh(self) -> List<Text> {
 
 internal spec fn Row.needs_weighing(self) -> Bool { @weight is none }
 
+// The thousandths that a row adds to the total of finished cuts.
+internal spec fn Row.finished_weight(self) -> Int {
+  if @is_finished { @weight?.units else 0 } else { 0 }
+}
+
 internal spec fn Row.is_flagged(self) -> Bool {
   @balance is some(balance) and balance.verdict is :unexplained
 }

@@ -1,7 +1,8 @@
 // What a carcass's finished cuts are worth.
+import ./carcasses { Carcass }
 import ./prices { PriceList }
 import ./reports { Report, Row }
-import ./weights { Amount }
+import ./weights { Amount, Tolerance }
 
 // A sum with two places. A Decimal is too small for ten of the heaviest cuts at the highest price.
 pub data Money { hundredths: i128 } where hundredths >= 0
@@ -29,6 +30,7 @@ pub fn Valuation.new(report: Report, prices: PriceList) -> Valuation {
   claim result.priced.units == report.rows.sum(row => priced_weight(row, prices))
   claim result.unpriced.units == report.rows.sum(row => unpriced_weight(row, prices))
   claim result.no_price == report.rows.filter(row => is_unpriced(row, prices)).map(row => row.name)
+  claim result.priced.units + result.unpriced.units == report.rows.sum(row => row.finished_weight())
 
   // No weight is guessed at, and nothing else holds the value back.
   claim (result.value is none)
@@ -60,6 +62,16 @@ pub fn Valuation.new(report: Report, prices: PriceList) -> Valuation {
 
   value = Money { hundredths: millionths.div_round(10_000, :half_up) else never }
   Valuation { priced, unpriced, value: if is_weighed { value } else { none }, no_price }
+}
+
+// The harm that a price could do: whichever cuts have one, even a primal and the cuts from it, the
+// two totals that stand in for the finished cuts lose no weight, and count none twice.
+pub proof fn no_weight_is_priced_twice(carcass: Carcass, tolerance: Tolerance, prices: PriceList) {
+  claim if carcass.report(tolerance) returns report {
+    if Valuation.new(report, prices) returns valuation {
+      valuation.priced.units + valuation.unpriced.units == report.totals.cuts.units
+    }
+  }
 }
 
 spec fn is_priced(row: Row, prices: PriceList) -> Bool {

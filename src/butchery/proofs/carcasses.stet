@@ -161,6 +161,44 @@ proof fn rows_give_the_verdict(carcass: Carcass, rows: [Row], tolerance: Toleran
   }
 }
 
+// The finished rows weigh what the plan's finished cuts do.
+proof fn rows_give_the_cuts(carcass: Carcass, rows: [Row], tolerance: Tolerance) {
+  spec order = carcass.plan.family(carcass_id)
+
+  require shows_all(rows, order.map(id => carcass.entry(id)), tolerance)
+
+  claim rows.sum(row => row.finished_weight())
+    == carcass.plan.made.keys().sum(id => carcass.account(id).share(:cuts, tolerance))
+
+  plans.family_is_the_plan(carcass.plan)
+  prove every at, id in order {
+    rows[at].finished_weight() == carcass.account(id).share(:cuts, tolerance)
+  } by {
+    prove rows[at].shows(carcass.entry(id), tolerance)
+  }
+
+  same_cuts(carcass, rows, order, tolerance)
+  permutation_sum(
+    order,
+    carcass.plan.made.keys(),
+    id => carcass.account(id).share(:cuts, tolerance),
+  )
+}
+
+proof fn same_cuts(carcass: Carcass, rows: [Row], ids: [CutId], tolerance: Tolerance) {
+  require rows.size == ids.size
+  require every at, id in ids {
+    rows[at].finished_weight() == carcass.account(id).share(:cuts, tolerance)
+  }
+
+  claim rows.sum(row => row.finished_weight())
+    == ids.sum(id => carcass.account(id).share(:cuts, tolerance))
+
+  if ids.size > 0 {
+    same_cuts(carcass, rows[..ids.size - 1], ids[..ids.size - 1], tolerance)
+  }
+}
+
 // The totals are the carcass's weight, and each cut adds its own readings and a gap that's allowed.
 proof fn small_gaps_lose_little(carcass: Carcass, totals: Totals, tolerance: Tolerance) {
   spec ids = carcass.plan.made.keys()
