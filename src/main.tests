@@ -911,3 +911,26 @@ test "check and batch don't take prices" with scenarios {
       == bad_input("unknown option --prices (see --help)")
   })
 }
+
+type SideCut = side | loin | roast | steaks | fillet | leg
+
+test "prices change only the cuts' totals, and add a paragraph" (
+  prices: Map<SideCut, butchery.Price>,
+) with scenarios {
+  with_examples(() => {
+    // The side is balanced, short, heavy or waiting.
+    roast = "Roast,{each("6", "5", "7", "")},,"
+    rows: List<Str> = ["Side,20,0.5,0.5", "Loin,8,1,", roast, "Fillet,1,,", "Leg,11,,"]
+    list = "cut,price\n" + prices.map((cut, price) => "{cut.name},{price}\n").join("")
+    priced = priced_side("Roast\nFillet\nLeg\n", rows, list)
+    plain = run_command("report side.cuts side.plan side.csv")
+    expect priced.exit_code == plain.exit_code and priced.stderr.is_empty()
+
+    [yields, totals, findings] = plain.stdout.split_text("\n\n") else panic("it has three parts")
+    [priced_yields, priced_totals, _, priced_findings] =
+      priced.stdout.split_text("\n\n") else panic("it has four parts")
+    expect priced_yields == yields and priced_findings == findings
+    expect priced_totals.lines()[2..].map(line => line.words().list())
+      == totals.lines()[1..].map(line => line.words().list())
+  })
+}
