@@ -1,6 +1,6 @@
 # cutyield
 
-A library, `butchery`, and a small command for the competing ways to butcher a carcass. It refuses a plan in which two cuts claim the same meat, reports each cut's yield, and flags any weight that cuts, trim and recorded moisture loss don't explain. It also pools the yields of a batch of carcasses.
+A library, `butchery`, and a small command for the competing ways to butcher a carcass. It refuses a plan in which two cuts claim the same meat, reports each cut's yield, and flags any weight that cuts, trim and recorded moisture loss don't explain. It also puts a value on the cuts, and pools the yields of a batch of carcasses.
 
 ## The command
 Build it with `stet build -o tmp/cutyield`.
@@ -88,6 +88,31 @@ Leave a weight blank, or leave its row out. It's never guessed, and a yield that
 - If a finished cut has no weight, that check is `waiting`, unless the other parts are already too heavy, which is flagged at once.
 - Trim or moisture that wasn't recorded explains nothing, so it shows up as a gap.
 
+## The value of the cuts
+`report` takes a price list ([example](examples/prices.csv)) with `--prices FILE`. Its totals then split the finished cuts in two, and the value follows them.
+
+```
+$ cd examples
+$ ../tmp/cutyield report pork.cuts steaks.plan side-17.csv --tolerance 0.5% --prices prices.csv
+...
+Priced cuts            33.150
+Unpriced cuts           2.200
+Trim                    5.100
+Moisture loss           0.800
+Gaps within tolerance   0.100
+Unexplained loss        0.650
+
+Value: 310.41
+No price: "Rump roast"
+...
+```
+
+The list is CSV that's read as the weights are, with just the columns `cut` and `price`. A price is per unit of weight, and is written as a weight is, with the same limits. A blank is no price, but 0 is one. A wrong header, a bad price, a price for an unknown cut and a cut that's priced twice are each refused by their line.
+
+- One list serves every plan, so it may price any cut in the cuts file. Only the plan's finished cuts count. The example's Loin is broken down, so its price is passed over, or its meat would count twice.
+- `Priced cuts` and `Unpriced cuts` add up the recorded weights of the finished cuts that have a price, and of those that don't. `No price` names the latter, if there are any.
+- `Value` is the sum of each priced cut's weight times its price. It's rounded once, to two places, with a tie going up, and is `-` if one of those weights is missing. A carcass with unexplained weight still gets its value.
+
 ## A batch of carcasses
 `batch` takes one or more weights files for carcasses that were all cut to one plan.
 
@@ -167,6 +192,18 @@ fn main() {
 
 `report.rows` has each cut's yields and balance, and `Tree.add_section` adds a section. `read_tree`, `read_plan` and `read_weights` take the text of the three files. [butchery.stet](src/butchery/butchery.stet) lists every public type.
 
+A `PriceList` is made for a tree, and values a report on any of its plans. `read_prices` makes one from the text of a price list.
+
+```stet
+var prices = PriceList.new(tree)
+prices.set("Roast", 12.5)
+
+valuation = Valuation.new(report, prices)
+if valuation.value is some(value) { Console.print("{value}") }  // 100.00
+```
+
+The rest is in `priced`, `unpriced` and `no_price`. The value is of the type `Money`, which counts in `hundredths`, since it can be too large for a Decimal.
+
 A `Batch` takes the same readings, each with a tag. `read_batch` makes one from the names and texts of weights files.
 
 ```stet
@@ -209,6 +246,14 @@ These are proved for every call that returns.
 - Once `cutyield report` has made a report, it's at the tolerance in its options, and the exit code is 0, 1 or 3 as in the table above, unless the output is lost.
 - The text that goes below the tables has the `UNEXPLAINED` lines of every flagged parent, and ends with the closing line for the report's verdict. The wording of the `UNEXPLAINED` lines, and that the command prints this text, are only tested.
 
+**Prices and the value**
+- `set` stores its price and changes no other cut's. It refuses exactly an unknown cut.
+- When a row of a price list is read, its price is blank, refused, or kept as its cut's first. It never replaces an earlier one. That every row is read, and that every good list is accepted, are only tested.
+- A valuation's `priced` and `unpriced` add up the recorded weights of the report's finished cuts that have a price, and of those that don't. `no_price` names the latter, in the order of the rows.
+- Whichever cuts have prices, those two add up to the report's total of finished cuts, so no weight is lost or counted twice.
+- The value is the exact sum of the priced finished cuts' weights times their prices, to the nearest hundredth, with a tie going up. There's none exactly when one of them is unweighed.
+- A report is made without the prices, so what's proved of it and of the exit code holds with any list. How a valuation is printed, and that the rest of the printed report stays the same, are only tested.
+
 **A batch,** in terms of the readings that were recorded
 - `record` stores its reading under its tag, and changes no other reading of any carcass. One that's refused changes nothing. That it accepts every good reading is only tested.
 - When a row of a weights file is accepted for a tag, each cell that isn't blank becomes that carcass's first reading of its kind. No earlier reading is replaced, and no other carcass's changes. That every row is read, and under the right tag, is only tested.
@@ -225,6 +270,6 @@ These are proved for every call that returns.
 - How a balance's `parts` are split among cuts, trim and moisture, which the `UNEXPLAINED` lines print.
 - The rest of reading the files and the options, the rest of the printed text, and the other exit codes. The other proofs start from the tree, the names and the readings that the files were read as.
 
-Clashes, unused meat, whole reports and whole batches are also compared with separate models on random trees, at tolerances that are weights and percentages. The built command is run on 100,000 cuts, on 2,000 levels, and on 10,000 carcasses of 40 cuts.
+Clashes, unused meat, whole reports and whole batches are also compared with separate models on random trees, at tolerances that are weights and percentages. So are valuations, at random prices. The built command is run on 100,000 cuts and on 2,000 levels, both with and without prices, and on 10,000 carcasses of 40 cuts.
 
 Some indexes and sums are checked as the program runs. One that was out of range would stop it, and not give a wrong answer.

@@ -934,3 +934,24 @@ test "prices change only the cuts' totals, and add a paragraph" (
       == totals.lines()[1..].map(line => line.words().list())
   })
 }
+
+const side_17_value = """
+  Priced cuts            33.150
+  Unpriced cuts           2.200
+  Trim                    5.100
+  Moisture loss           0.800
+  Gaps within tolerance   0.100
+  Unexplained loss        0.650
+
+  Value: 310.41
+  No price: "Rump roast"
+
+  """
+
+test "report prints the value that README.md shows" with scenarios {
+  with_examples(() => {
+    result =
+      run_command("report pork.cuts steaks.plan side-17.csv --tolerance 0.5% --prices prices.csv")
+    expect result.exit_code == 1 and result.stdout.contains("\n\n{side_17_value}\nUNEXPLAINED")
+  })
+}
