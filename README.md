@@ -221,54 +221,57 @@ for row in report.rows {
 `report.carcasses` has each one's `tag`, own `report`, `weight()` and `cut_yield()`. The rest is in `rows`, `finished_cuts`, `totals` and `verdict()`. A batch's yields are of the type `Yield`, which counts in `hundredths` of a percent, since they can be too large for a `Percent`.
 
 ## What's proved, and what's tested
-These are proved for every call that returns.
+These are proved for every call that returns. They're about the cuts, readings and prices that the library was given. Most of reading those from files, and of printing the answers, is only tested, as the last list says.
 
 **The tree**
 - A cut's meat lies within that of every cut above it, and the carcass holds all the meat. A section holds exactly what the cuts below it list.
-- A cut that's added goes below the parent that was named, with the meat that its list of names stands for. No other cut's meat changes, except a section's.
+- A new cut goes below the parent that you named, and has the meat that was found for the names in its list. No other cut's meat changes, except a section's.
 - A cut's name finds that cut and no other.
 
 **A plan**
 - It holds the carcass, every chosen cut, the cuts that those come from, and no others.
 - No two of its cuts claim the same portion, unless one is cut from the other. No portion is in two finished cuts.
-- `Plan.new` only refuses an unknown name, a cut below the carcass that has no meat, or a real clash. A clash names two cuts that do both claim its meat, and all the meat that's fought over is named.
+- `Plan.new` only refuses an unknown name, a cut below the carcass that has no meat, or a real clash. It names each portion that's fought over, and two cuts that really do claim it.
 - The unused meat is exactly what's in no finished cut.
-- If a plan file is accepted, some line names a cut, and every line that does puts that cut in the plan. It's refused as naming no cut exactly when it has only blank lines and comments. Where a line ends, and which lines are blank or comments, is only tested.
+- An accepted plan file names at least one cut, and every cut that it names is in the plan. A file is refused as naming no cut exactly when it has only blank lines and comments.
 
-**A carcass and its report,** in terms of the readings that were recorded
+**A carcass and its report**
 - `record` stores its reading and changes no other. It refuses exactly a cut that's unknown or outside the plan, and trim or moisture above 0 on a finished cut.
-- When a cell of a weights file is read, it's blank, refused, or recorded as its cut's first reading of that kind. It never replaces an earlier one. That every cell is read is only tested.
+- When a weight, trim or moisture is read from a file, it's either refused or recorded for its row's cut. It never replaces an earlier reading.
 - The verdict is `balanced` exactly when every cut in the plan is weighed, and no parent has a gap above the tolerance. It's `unexplained` exactly when a weighed parent has a larger gap that no unweighed finished cut could fill.
 - `still_to_weigh` names every planned cut that has no weight, in the order of the rows, whatever the verdict.
 - In a balanced carcass, the finished cuts, trim and moisture differ from its weight by no more than its parents' tolerances added together. At a tolerance of 0, they equal it.
 - Each planned cut has one row, with its own readings, gap and verdict. Its yields of its parent and of the carcass are right to the nearest hundredth of a percent.
 - There are seven totals: finished cuts, trim, moisture, gaps within tolerance, weight left for unweighed cuts, unexplained loss and unexplained excess. Each holds just its own kind of reading or gap, so no gap is counted as moisture, and a loss doesn't cancel an unexplained excess. Together they equal a weighed carcass's weight.
-- Once `cutyield report` has made a report, it's at the tolerance in its options, and the exit code is 0, 1 or 3 as in the table above, unless the output is lost.
-- The text that goes below the tables has the `UNEXPLAINED` lines of every flagged parent, and ends with the closing line for the report's verdict. The wording of the `UNEXPLAINED` lines, and that the command prints this text, are only tested.
 
 **Prices and the value**
 - `set` stores its price and changes no other cut's. It refuses exactly an unknown cut.
-- When a row of a price list is read, its price is blank, refused, or kept as its cut's first. It never replaces an earlier one. That every row is read, and that every good list is accepted, are only tested.
+- When a price is read from a file, it's either refused or kept for its row's cut. It never replaces an earlier price, and a blank changes nothing.
 - A valuation's `priced` and `unpriced` add up the recorded weights of the report's finished cuts that have a price, and of those that don't. `no_price` names the latter, in the order of the rows.
 - Whichever cuts have prices, those two add up to the report's total of finished cuts, so no weight is lost or counted twice.
 - The value is the exact sum of the priced finished cuts' weights times their prices, to the nearest hundredth, with a tie going up. There's none exactly when one of them is unweighed.
-- A report is made without the prices, so what's proved of it and of the exit code holds with any list. How a valuation is printed, and that the rest of the printed report stays the same, are only tested.
+- A report is made without the prices, so they can't change a yield, a gap or a verdict.
 
-**A batch,** in terms of the readings that were recorded
-- `record` stores its reading under its tag, and changes no other reading of any carcass. One that's refused changes nothing. That it accepts every good reading is only tested.
-- When a row of a weights file is accepted for a tag, each cell that isn't blank becomes that carcass's first reading of its kind. No earlier reading is replaced, and no other carcass's changes. That every row is read, and under the right tag, is only tested.
+**A batch**
+- `record` stores its reading under its tag, and changes no other reading of any carcass. One that's refused changes nothing.
+- When a row of a weights file is accepted, each of its readings is recorded for one carcass. No earlier reading is replaced, and no other carcass changes.
 - Each carcass has the very report that it would get alone. The batch is `unexplained` exactly when some carcass is, and `balanced` exactly when all of them are. Each total is the sum of the carcasses' totals of that kind.
 - A cut yield is the carcass's total of finished cuts over its weight, to the nearest hundredth of a percent. There's none exactly when one of those weights is missing, or the carcass weighs 0.
 - Each planned cut has one pooled row, in a report's order. Its count, mean, yields and extremes are as described above, from the readings of exactly the carcasses that have no unexplained weight. So are those of all the finished cuts.
 - A pooled yield uses only carcasses that have both weights, and lies between their lowest and highest yields, as printed.
-- Once `cutyield batch` has made its report, that's at the tolerance in its options, and the exit code follows its verdict, unless the output is lost. The text that goes below the tables has the `UNEXPLAINED` lines of every flagged parent, and ends with the closing line for that verdict. That they're under the right carcass, and that the command prints this text, are only tested.
+
+**The commands `report` and `batch`**
+- Once the files are accepted, they judge at the tolerance that was read from the options. The verdict gives the exit code, which is 0, 1 or 3 as in the table above, unless the output is lost.
+- The text for below the tables has the `UNEXPLAINED` lines of every flagged parent, and ends with the closing line for the verdict.
 
 **Only tested**
-- Which portions a name stands for when a cut lists it. A muscle's name is proved to stand for its portions when it's added, but not after later muscles are, and nothing is proved of a name like `loin eye/center`. The same goes for the name that a portion has in a clash, or in the unused meat.
-- That adding a muscle leaves the earlier cuts as they were.
-- That a tree accepts every good muscle and cut, and refuses bad names.
-- How a balance's `parts` are split among cuts, trim and moisture, which the `UNEXPLAINED` lines print.
-- The rest of reading the files and the options, the rest of the printed text, and the other exit codes. The other proofs start from the tree, the names and the readings that the files were read as.
+- **Finding the meat that a name means,** such as `loin eye` or `loin eye/center`, and naming a portion in a clash or in the unused meat. The proofs about clashes rely on this. All that's proved is that a muscle's name finds its portions just after that muscle is added.
+- **Building a tree:** that adding a muscle leaves the earlier cuts as they were, that every good muscle and cut is accepted, and that bad names are refused.
+- **Reading a cuts file, a plan and the options.** That includes which cut is below which, which lines are comments, and that a misspelled cut in a plan is refused.
+- **Reading weights and prices:** that every row and cell is read, that each number is read as written, and that each row of a batch goes to the carcass with its tag. It's also only tested that a blank weight stays unweighed, and that no cut gets a reading or a price that the file doesn't give it.
+- **Accepting good input:** that no good file is refused, nor any good reading in a batch.
+- **Printing:** that the command prints the library's figures and the text for below the tables, with each gap under its own carcass. That includes the value, the wording of the `UNEXPLAINED` lines, and their split into cuts, trim and moisture. It's also only tested that prices leave the rest of the printed report as it was.
+- **The other exit codes,** including those of `check`.
 
 Clashes, unused meat, whole reports and whole batches are also compared with separate models on random trees, at tolerances that are weights and percentages. So are valuations, at random prices. The built command is run on 100,000 cuts and on 2,000 levels, both with and without prices, and on 10,000 carcasses of 40 cuts.
 
