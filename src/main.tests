@@ -955,3 +955,22 @@ test "report prints the value that README.md shows" with scenarios {
     expect result.exit_code == 1 and result.stdout.contains("\n\n{side_17_value}\nUNEXPLAINED")
   })
 }
+
+fn check_files(cuts: Str, plan: Str) -> CommandResult {
+  write_file("side.cuts", cuts)
+  write_file("side.plan", plan)
+  run_command("check side.cuts side.plan")
+}
+
+test "a stray space before a cut is refused, and doesn't hide a clash" with scenarios {
+  with_examples(() => {
+    advice = "the indent doesn't line up with the cuts above it: indent a cut by one step more "
+      + "than its parent, where the step is the first cut's indent"
+    expect check_files(
+      "muscle eye\ncarcass Loin\n  Roast: eye\n   Steaks: eye\n",
+      "Roast\nSteaks\n",
+    ) == bad_input("side.cuts: line 4: {advice}")
+    expect check_files(batch_cuts.replace("Steaks", " Steaks"), "Roast\nSteaks\nLeg\n")
+      == bad_input("side.cuts: line 8: {advice}")
+  })
+}
