@@ -147,6 +147,71 @@ test "an unclear indent is refused" {
     == "line 3: the indent doesn't line up with the cuts above it"
 }
 
+// A cuts file with a cut at each of these indents. The first is on line 3.
+fn outline(indents: [Text]) -> Text {
+  var text = "muscle eye\ncarcass Side"
+  for at, indent in indents { text += "\n{indent}Cut {at}: eye" }
+  text
+}
+
+test "a cut is one step deeper than its parent, or the first that isn't is refused" {
+  choices: List<Text> = [
+    " ",
+    "  ",
+    "   ",
+    "    ",
+    "      ",
+    "\t",
+    "\t\t",
+    " \t",
+    " \t \t",
+    "\u{a0}",
+  ]
+  indents: List<Text> = [each(choices), each(choices), each(choices), each(choices)]
+  var tree = Tree.new("Side"), open: List<Text> = ["Side"]
+  tree.add_muscle("eye")
+  for at, indent in indents {
+    depth = indent.size / indents[0].size
+    if indent != indents[0].repeat(depth) or depth > open.size {
+      expect read_tree(outline(indents)) fails FileError(e) and e.line == at + 3
+      return
+    }
+
+    open.truncate(depth)
+    tree.add_cut("Cut {at}", open[depth - 1], ["eye"])
+    open.push("Cut {at}")
+  }
+
+  expect read_tree(outline(indents)) == tree
+}
+
+type StepWidth = Int where 2 <= it <= 8
+type Levels = List<u8> where it.size <= 12
+
+test "one space too many or too few never changes what's cut from what" (
+  width: StepWidth,
+  levels: Levels,
+) {
+  var indents = List<Text>(), depth = 0
+  for level in levels {
+    depth = 1 + Int(level) % (depth + 1)
+    indents.push(" ".repeat(width * depth))
+  }
+
+  meant = read_tree(outline(indents))
+  for at, indent in indents {
+    for slip in [-1, 1] {
+      var slipped = copy indents
+      slipped[at] = " ".repeat(indent.size + slip)
+
+      // The first cut sets the step, so this file's is one space, which the rule doesn't cover.
+      if slipped[0] == " " { continue }
+      read = read_tree(outline(slipped)) catch _ { continue }
+      expect read == meant
+    }
+  }
+}
+
 test "a damaged file is read or refused, without a panic" (position: u16, replacement: Char?) {
   at = Int(position) % pork_file.size
   rest = if replacement is some(c) { "{c}{pork_file[at + 1..]}" } else { "" }
