@@ -1,6 +1,7 @@
 # Notes
 
 ## Open questions about the spec
+- **Should a step of one space be refused?** The first cut sets the step. So if it slips from two spaces to one, in a file whose cuts are all at one level, the others are read as cut from it: `Roast: eye` at one space and `Steaks: eye` at two hides their clash. That's letter for letter a good file with a step of one space, which the ticket on slips allows, so it's accepted, and rule 18 doesn't cover it. Only refusing that step would catch it.
 - **Should a price count for a cut that the plan breaks down?** The ticket on prices adds up "every cut in the plan that has a price". But one list serves every plan, so it may price both the Loin and the Roast that's cut from it, and adding both would put the same meat in the totals twice. Rule 5 forbids that, and was kept. So only finished cuts count, in `Priced cuts` and in `Value`, and a broken-down cut's price is passed over, whether or not that cut was weighed. Its cuts don't inherit the price.
 
 ## Rules that must always hold
@@ -21,6 +22,7 @@
 15. In a batch, each reading counts for its own carcass, once.
 16. Prices never change a yield, a gap or a verdict.
 17. The value is exact to its last place, at any allowed weights and prices.
+18. In a cuts file whose step is two or more spaces, one space too many or too few on a cut's line never changes what's cut from what.
 
 ## Other rules
 - A cut's name is unique in its whole tree. Names match whatever their case and outer spaces.

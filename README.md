@@ -65,6 +65,10 @@ carcass Pork side
 - A cut with no colon, like this Loin, is a *section*. Broken down, it claims only what its chosen cuts do. Left whole, it claims all the meat below it. Use sections for primals whose boundary depends on the plan.
 - A line that starts with `#` is a comment, here and in a plan, unless a digit comes next. `#109 Rib roast` is a cut's name.
 
+The first cut's indent, of spaces or tabs, sets the *step* for the whole file. Every other cut is indented by exactly one step more than its parent, or it's refused by its line. A comment may have any indent. So at a step of two or more spaces, one space too many or too few never changes what's cut from what.
+
+That has a limit. A slip of a whole step, or a parent that's commented out, still puts a cut below another parent, and can hide a clash. `# 109 Rib`, with a space, is a comment in this file. And if the first cut slips from two spaces to one, the step becomes one space, so a file whose cuts were all at one level can have the others read as cut from the first. A step of four spaces avoids that.
+
 Two sections that are left whole clash if they could take the same meat, as the example's Loin and Leg do over the tenderloin's head. To sell such primals whole, put a cut below each that lists its meat:
 
 ```

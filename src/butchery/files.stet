@@ -91,16 +91,17 @@ fn add_cuts(edit tree: Tree, carcass: Str, lines: [Line]) fails FileError {
   var open: List<(Str, Str)> = [("", carcass)]
   for line in lines {
     if line.indent.is_empty() { fail line.error("only indented cuts can follow the carcass") }
-    if open.find_where(((indent, _)) => indent == line.indent) is some(level) {
-      open.truncate(level)
-    }
 
     // A guess at the parent could hide a clash, since a cut may share meat with its parent.
-    (parent_indent, parent) = open[open.size - 1]
-    if not line.indent.starts_with(parent_indent) {
-      fail line.error("the indent doesn't line up with the cuts above it")
-    }
+    step = lines[0].indent
+    parent_indent = line.indent.strip_suffix(step)
+    level = open.find_where(((indent, _)) => indent == parent_indent) else fail line.error(
+      "the indent doesn't line up with the cuts above it: indent a cut by one step more than its "
+        + "parent, where the step is the first cut's indent"
+    )
+    open.truncate(level + 1)
 
+    (_, parent) = open[level]
     (name, meat) = name_and_list(line.text)
     add_cut(edit tree, name, parent, meat) catch e { fail line.error("{e}") }
     open.push((line.indent, name))

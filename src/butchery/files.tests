@@ -18,8 +18,8 @@ const pork_file = """
       Ham: ham
   # A comment doesn't end the leg.
       Chump: rump, tenderloin/head
-          Chump chops: rump, tenderloin/head
-          Rump steaks: rump
+        Chump chops: rump, tenderloin/head
+        Rump steaks: rump
   """
 
 fn problem(text: Str) -> Text? {
@@ -144,7 +144,14 @@ test "a cut whose colon was forgotten is refused" {
 
 test "an unclear indent is refused" {
   expect problem("carcass C\n    X\n{each("  ", "\t")}Y")
-    == "line 3: the indent doesn't line up with the cuts above it"
+    == "line 3: the indent doesn't line up with the cuts above it: indent a cut by one step more "
+      + "than its parent, where the step is the first cut's indent"
+}
+
+test "a comment may have any indent, and doesn't set the step" {
+  comment = "{each("", " ", "   ", "\t")}# A note\n"
+  text = pork_file.replace("\n", "\n{comment}")
+  expect read_tree(text) == pork()
 }
 
 // A cuts file with a cut at each of these indents. The first is on line 3.
