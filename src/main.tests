@@ -974,3 +974,12 @@ test "a stray space before a cut is refused, and doesn't hide a clash" with scen
       == bad_input("side.cuts: line 8: {advice}")
   })
 }
+
+test "a muscle that's indented below another is refused, and isn't separate meat" with scenarios {
+  with_examples(() => {
+    cuts = "muscle loin\n  muscle eye\ncarcass Side\n  Roast: loin\n  Steaks: eye\n"
+    expect check_files(cuts, "Roast\nSteaks\n") == bad_input(
+      `side.cuts: line 2: a muscle can't be indented: its portions go after its colon, as in "muscle loin: eye, tail"`
+    )
+  })
+}
