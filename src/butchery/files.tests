@@ -219,6 +219,21 @@ test "one space too many or too few never changes what's cut from what" (
   }
 }
 
+test "a stray indent is refused on any line but a comment or a blank one" {
+  var lines = pork_file.lines().map(line => "{line}")
+  at = each(0..lines.size)
+  is_read = not lines[at].is_empty() and not lines[at].contains("#")
+  lines[at] = "{each(" ", "   ", "\t", "\u{a0}", "\u{3000}")}{lines[at]}"
+  text = lines.join("\n")
+  if not is_read {
+    expect read_tree(text) == pork()
+  } else if lines[at].contains("muscle ") {
+    expect read_tree(text) fails FileError(e) and e.line == at + 1 and e.message.contains("colon")
+  } else {
+    expect read_tree(text) fails FileError(_)
+  }
+}
+
 test "a damaged file is read or refused, without a panic" (position: u16, replacement: Char?) {
   at = Int(position) % pork_file.size
   rest = if replacement is some(c) { "{c}{pork_file[at + 1..]}" } else { "" }
