@@ -61,6 +61,7 @@ carcass Pork side
   Leg: ham
 ```
 
+- Each muscle is separate meat, so an indented `muscle` line above the carcass is refused. A muscle's portions go after its colon.
 - A cut claims the muscles and portions after its colon, separated by commas. The cuts below it can use only those.
 - A cut with no colon, like this Loin, is a *section*. Broken down, it claims only what its chosen cuts do. Left whole, it claims all the meat below it. Use sections for primals whose boundary depends on the plan.
 - A line that starts with `#` is a comment, here and in a plan, unless a digit comes next. `#109 Rib roast` is a cut's name.

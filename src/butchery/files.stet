@@ -82,6 +82,14 @@ internal fn read_tree(text: Str) -> Tree fails FileError {
 fn add_muscle(edit tree: Tree, line: Line) fails FileError {
   entry = line.text.strip_prefix("muscle ")
     else fail line.error("expected \"muscle NAME\" or \"carcass NAME\"")
+
+  // An indent says that it's part of the muscle above, but each muscle is separate meat.
+  if not line.indent.is_empty() {
+    fail line.error(
+      `a muscle can't be indented: its portions go after its colon, as in "muscle loin: eye, tail"`
+    )
+  }
+
   (name, portions) = name_and_list(entry)
   tree.add_muscle(name, portions) catch e { fail line.error("{e}") }
 }
