@@ -983,3 +983,33 @@ test "a muscle that's indented below another is refused, and isn't separate meat
     )
   })
 }
+
+test "a numbered cut with a space after its # is refused, even as a plan's only line"
+    with scenarios {
+  with_examples(() => {
+    cuts = "muscle eye\ncarcass Side\n  #109 Rib: eye\n  Steaks: eye\n"
+    expect check_files(cuts, each("# 109 Rib\nSteaks\n", "#  109 rib\nSteaks\n", "# 109 Rib"))
+      == bad_input(
+        `side.plan: "#109 Rib" has a space after its #: remove the space to choose that cut, or add another # to leave it out`
+      )
+  })
+}
+
+test "other comments in a plan stay comments" with scenarios {
+  with_examples(() => {
+    cuts = """
+        # Beef
+      muscle eye
+      muscle round
+      carcass Side
+          Rib
+           # Two ways to cut it
+              #109 Rib: eye
+              Steaks: eye
+                  Thin steaks: eye
+          Round: round
+      """
+    plan = "# 12 sides today\n# #109 Rib\n## 109 Rib\n# Steaks\n  Thin steaks\nRound\n"
+    expect check_files(cuts, plan) == CommandResult { stdout: "No two cuts claim the same meat.\n" }
+  })
+}
