@@ -101,6 +101,22 @@ test "a file has every cut that was written in it, and no comment" (lines: List<
   expect read_tree(text) == tree
 }
 
+test "a cut in a plan is chosen or refused by name, wherever spaces get into its line" {
+  name = numbered(u8(each(0..7)), 109)
+  var tree = pork()
+  tree.add_cut(name, "Loin", ["eye"])
+
+  at = each(0..=name.size)
+  gap = each(" ", "   ", "\t", "\u{a0}", " \u{3000}")
+  line = "{name[..at]}{gap}{name[at..]}".upper_ascii()
+  plan = read_plan(tree, "{each("", "Ham\n")}{line}") catch e {
+    expect "{e}".contains(if at == 1 and name.starts_with("#") { name } else { line })
+    return
+  }
+
+  expect tree.find(name) is some(id) and plan.made.has(id)
+}
+
 test "a comment ends at any kind of line ending, so that it can't hide a clash" {
   plan = "# Sunday\nRoast\nSteaks".replace("\n", each("\n", "\r\n", "\r"))
   expect read_plan(pork(), plan) fails :clashes(_)
