@@ -81,7 +81,7 @@ Two sections that are left whole clash if they could take the same meat, as the 
 
 Then choose `Whole loin` and `Whole leg` in the plan. The Loin and the Leg are still in it, so they need weights too.
 
-**A plan** ([example](examples/steaks.plan)) names a cut on each line. The cuts that those come from are included for you. A file that names no cut is refused, so to leave a carcass whole, name the carcass.
+**A plan** ([example](examples/steaks.plan)) names a cut on each line. The cuts that those come from are included for you. A file that names no cut is refused, so to leave a carcass whole, name the carcass. A comment is refused if dropping the spaces just after its first `#` makes it a cut's name, as with `# 109 Rib`. To comment that cut out, write `# #109 Rib`.
 
 **The weights** of one carcass ([example](examples/side-17.csv)) are CSV, with the columns `cut` and `weight`, and optionally `trim` and `moisture`. Trim and moisture go on the row of the cut that was broken down. Use any one unit throughout, with up to three decimal places. A file that gives any reading twice is refused.
 
@@ -238,7 +238,8 @@ These are proved for every call that returns. They're about the cuts, readings a
 - No two of its cuts claim the same portion, unless one is cut from the other. No portion is in two finished cuts.
 - `Plan.new` only refuses an unknown name, a cut below the carcass that has no meat, or a real clash. It names each portion that's fought over, and two cuts that really do claim it.
 - The unused meat is exactly what's in no finished cut.
-- An accepted plan file names at least one cut, and every cut that it names is in the plan. A file is refused as naming no cut exactly when it has only blank lines and comments.
+- An accepted plan file names at least one cut, and every cut that it names is in the plan. A file is refused as naming no cut exactly when it has only blank lines and comments, and none of those is refused.
+- A plan file is refused for a space after a `#` exactly when one of its comments is found to be a cut's name without those spaces, and the refusal has that cut's own name. Dropping the spaces is only tested.
 
 **A carcass and its report**
 - `record` stores its reading and changes no other. It refuses exactly a cut that's unknown or outside the plan, and trim or moisture above 0 on a finished cut.

@@ -1,7 +1,7 @@
 // Reads the text of cuts files and plan files.
 import unicode
 import ./plans { Plan, PlanError }
-import ./trees { Tree, TreeError }
+import ./trees { CutId, Tree, TreeError }
 
 pub data FileError { line: Int, message: Text }
 
@@ -18,6 +18,12 @@ fn Line.error(self, take message: Text) -> FileError { FileError { line: @number
 fn Line.is_comment(self) -> Bool {
   rest = @text.strip_prefix("#") else return false
   not (rest.char_list().first() is some(next) and unicode.is_digit(next))
+}
+
+// Returns the cut that a comment names but for the spaces after its #, as "# 109 Rib" does.
+fn Line.spaced_cut(self, tree: Tree) -> CutId? {
+  if not @is_comment() or tree.find(@text) is not none { return none }
+  tree.find("#{unicode.trim(@text.trim_prefix("#"))}")
 }
 
 // A line ends wherever an editor may show it ending. Otherwise a comment could swallow the cuts
@@ -49,6 +55,16 @@ internal fn read_plan(take tree: Tree, text: Str) -> Plan fails PlanError {
     }
   }
 
+  // Nor is one that would name a cut but for the spaces after its #. That's refused by the cut's
+  // own name, and no other comment is.
+  claim (fails :spaced_name(_))
+    == any line in nonblank_lines(text) { line.spaced_cut(old tree) is not none }
+  claim if fails :spaced_name(name) {
+    any line in nonblank_lines(text) {
+      line.spaced_cut(old tree) is some(id) and (old tree).cuts[id].name == name
+    }
+  }
+
   // Every plan was asked for by some line, even one that leaves the carcass whole.
   claim if succeeds {
     any line in nonblank_lines(text) { (old tree).find(line.text) is not none }
@@ -56,12 +72,16 @@ internal fn read_plan(take tree: Tree, text: Str) -> Plan fails PlanError {
 
   // It's refused as empty exactly when it has only blank lines and comments.
   claim (fails :no_cut) == every line in nonblank_lines(text) {
-    line.is_comment() and (old tree).find(line.text) is none
+    line.is_comment() and (old tree).find(line.text) is none and line.spaced_cut(old tree) is none
+  }
+
+  lines = nonblank_lines(text)
+  for line in lines {
+    if line.spaced_cut(tree) is some(id) { fail :spaced_name(tree.cuts[id].name) }
   }
 
   // A tree that was built by calls can have names that look like comments.
-  chosen =
-    nonblank_lines(text).filter(line => tree.find(line.text) is not none or not line.is_comment())
+  chosen = lines.filter(line => tree.find(line.text) is not none or not line.is_comment())
   if chosen.is_empty() { fail :no_cut }
   Plan.new(tree, chosen.map(line => line.text))
 }

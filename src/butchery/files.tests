@@ -66,6 +66,15 @@ test "a plan can name any cut that was added through the library" {
   tree.add_cut("#A roast", "Loin", ["eye"])
   expect read_plan(tree, "#A roast\nSteaks") fails :clashes(_)
   expect read_plan(tree, "#A roast") == Plan.new(tree, ["#A roast"])
+  expect read_plan(tree, "# a roast\nSteaks") fails :spaced_name("#A roast")
+
+  tree.add_cut("# A roast", "Loin", ["eye"])
+  expect read_plan(tree, "# A roast") == Plan.new(tree, ["# A roast"])
+}
+
+test "a space after a # is refused before any clash, and even in the carcass's name" {
+  tree = read_tree("muscle eye\ncarcass #1 Side\n  Roast: eye\n  Steaks: eye")
+  expect read_plan(tree, "Roast\nSteaks\n  # 1 side") fails :spaced_name("#1 Side")
 }
 
 // A butcher's name for a cut may have a catalog number at either end, or start like a keyword.

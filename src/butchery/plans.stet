@@ -21,6 +21,8 @@ pub type PlanError =
   | unknown_cut(Text)
   | empty_section(Text)
   | no_cut  // Only a plan file is refused for this, since it may have been emptied by accident.
+  // Only a plan file is refused for this too. It has "# 109 Rib" for the cut "#109 Rib".
+  | spaced_name(cut: Text)
   | clashes(List<Clash>)  // There's one for each portion that's claimed more than once.
 
 pub PlanError is Shown {
@@ -29,6 +31,9 @@ pub PlanError is Shown {
       :unknown_cut(name) => "there is no cut called \"{name}\""
       :empty_section(name) => "\"{name}\" uses no meat, and nor does any cut below it"
       :no_cut => "the plan names no cut"
+      :spaced_name(cut) =>
+        "\"{cut}\" has a space after its #: remove the space to choose that cut, "
+          + "or add another # to leave it out"
       :clashes(clashes) => "the plan is refused:" + clashes.map(clash => "\n  {clash}").join("")
     }
   }
@@ -43,6 +48,7 @@ pub fn Plan.new(take tree: Tree, chosen: [Str]) -> Plan fails PlanError {
 
   // It's only refused for a fault in what was chosen.
   claim never (fails :no_cut)
+  claim never (fails :spaced_name(_))
   claim if fails :unknown_cut(name) { chosen.has(name) and (old tree).find(name) is none }
   claim if fails :empty_section(name) {
     any wanted in chosen {
