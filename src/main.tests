@@ -1013,3 +1013,22 @@ test "other comments in a plan stay comments" with scenarios {
     expect check_files(cuts, plan) == CommandResult { stdout: "No two cuts claim the same meat.\n" }
   })
 }
+
+test "ditto marks for a tag are refused, and don't lose a weight" with scenarios {
+  with_examples(() => {
+    write_file("week.csv", "carcass,cut,weight\nA1,Side,20\n\",Loin,10\n\",Roast,5\n")
+    expect batch_of_sides("week.csv") == bad_input(
+      "week.csv: line 3: the carcass cell runs over more than one line: write each row's tag on "
+        + "one line, and not as a ditto mark"
+    )
+  })
+}
+
+test "ditto marks for a cut are refused, and don't lose a trim" with scenarios {
+  with_examples(() => {
+    expect report_on_side(["Loin,8,,", "\",,1,", "\",,,"]) == bad_input(
+      "side.csv: line 3: the cut cell runs over more than one line: write each row's cut on "
+        + "one line, and not as a ditto mark"
+    )
+  })
+}
