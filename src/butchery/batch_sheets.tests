@@ -126,3 +126,53 @@ test "each reading counts for its own carcass, or its first repeat is refused" (
     }
   }
 }
+
+// A sheet with these columns, whose rows are given in the order carcass, cut, weight and trim.
+fn arranged(columns: [Size], rows: [List<Text>]) -> Text {
+  header: List<Text> = ["carcass", "cut", "weight", "trim"]
+  ([header] + rows).map(row => columns.map(column => row[column]).join(",")).join("\n")
+}
+
+// Each column comes first, last and in between.
+const column_orders: List<List<Size>> = [[0, 1, 2, 3], [1, 2, 3, 0], [2, 3, 0, 1], [3, 0, 1, 2]]
+
+test "wherever ditto marks are, the file is refused or has every reading that's written" {
+  columns = each(column_orders)
+  var rows: List<List<Text>> = [
+    ["A1", "Side", "20", ""],
+    ["A1", "Loin", "10", "1"],
+    [each("A1", ""), "Roast", "", ""],
+  ]
+
+  // Each of the last two rows has ditto marks in any set of its cells.
+  for at in 1..=2 {
+    marks = each(0..16)
+    for column in 0..4 {
+      if (marks >> column) & 1 == 1 { rows[at][column] = "\"" }
+    }
+  }
+
+  batch = read_files([arranged(columns, rows)]) catch _ { return }
+  expect batch.tags() == ["A1"]
+  expect batch.recorded("A1", "Side", :weight) == 20
+  expect rows[1][2] != "10" or batch.recorded("A1", "Loin", :weight) == 10
+  expect rows[1][3] != "1" or batch.recorded("A1", "Loin", :trim) == 1
+}
+
+test "a tag with a line break anywhere in it is refused by the line where its row starts" {
+  tag = each("", "A1")
+  at = each(0..=tag.size)
+  line_break = each("\n", "\r\n", "\r", "\u{b}", "\u{c}", "\u{85}", "\u{2028}", "\u{2029}")
+  rows: List<List<Text>> = [
+    ["A1", "\"Side\n\"", "20", ""],
+    ["\"{tag[..at]}{line_break}{tag[at..]}\"", "Loin", each("10", ""), ""],
+  ]
+  message = problem([arranged(each(column_orders), rows)]) else "it was accepted"
+  expect message.starts_with("1.csv: line 4: the carcass cell runs over more than one line")
+}
+
+test "a quoted tag on one line is read as it's written" {
+  batch = read_files(["carcass,cut,weight\r\n\" A, \"\"1\"\"\t\",Side,20\r\n\"B\",\"a, b\",\r\n"])
+  expect batch.tags() == [`A, "1"`, "B"]
+  expect batch.recorded(`A, "1"`, "Side", :weight) == 20
+}
