@@ -160,6 +160,8 @@ Some weight is unexplained, at a tolerance of 0.50%.
 
 A file may have one more column, `carcass`, with each row's tag ([example](examples/week.csv)). A file without it is one carcass, tagged with the file's name as you gave it. Tags match as names do, so one carcass's rows can be in several files, and a row with just a tag lists its carcass. Whatever `report` refuses is refused, including a carcass's reading given twice in any of the files. So is a reading with a blank tag, and a file that has the column but no tag.
 
+Write the tag out on each row. CSV takes two ditto marks (`"`) for the quotes around one cell, so a `carcass` cell that runs over more than one line is refused, by the line where its row starts.
+
 Each carcass is judged alone, as `report` would judge it. The closing line and the exit code are for unexplained weight if any carcass has some, and otherwise for waiting if any waits.
 
 - `Cut yield` is all of a carcass's finished cuts as a share of its weight.

@@ -1027,8 +1027,8 @@ test "ditto marks for a tag are refused, and don't lose a weight" with scenarios
 test "ditto marks for a cut are refused, and don't lose a trim" with scenarios {
   with_examples(() => {
     expect report_on_side(["Loin,8,,", "\",,1,", "\",,,"]) == bad_input(
-      "side.csv: line 3: the cut cell runs over more than one line: write each row's cut on "
-        + "one line, and not as a ditto mark"
+      "side.csv: line 3: the row runs over more than one line: write each cell out, with no "
+        + "ditto marks"
     )
   })
 }

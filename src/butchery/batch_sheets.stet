@@ -5,7 +5,7 @@ import ./batches { Batch, TagError }
 import ./carcasses { Measure }
 import ./files { FileError }
 import ./plans { Plan }
-import ./sheets { has_reading, next_row, open_sheet }
+import ./sheets { has_reading, next_weights_row, open_sheet }
 
 pub data WeightsFile { name: Text, text: Text }
 
@@ -37,7 +37,7 @@ fn record_file(edit batch: Batch, file: WeightsFile) {
   var sheet = open_sheet(file.text, labels: ["carcass", "cut"])
   if sheet.names.has("carcass") {
     var names_a_carcass = false
-    while next_row(edit sheet) {
+    while next_weights_row(edit sheet) {
       tag = tag_of(sheet) else continue
       batch.record_row(tag, sheet)
       names_a_carcass = true
@@ -46,7 +46,7 @@ fn record_file(edit batch: Batch, file: WeightsFile) {
     if not names_a_carcass { fail BatchFileError.no_carcass(file.name) }
   } else {
     batch.add(file.name) catch _ { fail BatchFileError.bad_name(file.name) }
-    while next_row(edit sheet) { batch.record_row(file.name, sheet) }
+    while next_weights_row(edit sheet) { batch.record_row(file.name, sheet) }
   }
 }
 

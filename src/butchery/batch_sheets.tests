@@ -159,6 +159,11 @@ test "wherever ditto marks are, the file is refused or has every reading that's 
   expect rows[1][3] != "1" or batch.recorded("A1", "Loin", :trim) == 1
 }
 
+test "ditto marks in several columns don't lose a weight, though each label is on one line" {
+  expect problem(["cut,weight,trim,carcass\n\",10,\",\"\n\",,\",\""])
+    == "1.csv: line 2: the row runs over more than one line: write each cell out, with no ditto marks"
+}
+
 test "a tag with a line break anywhere in it is refused by the line where its row starts" {
   tag = each("", "A1")
   at = each(0..=tag.size)

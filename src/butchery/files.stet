@@ -28,7 +28,7 @@ fn Line.spaced_cut(self, tree: Tree) -> CutId? {
 
 // A line ends wherever an editor may show it ending. Otherwise a comment could swallow the cuts
 // that follow it, clashes and all.
-fn is_line_break(c: Char) -> Bool {
+internal fn is_line_break(c: Char) -> Bool {
   c is '\n' | '\u{b}' | '\u{c}' | '\r' | '\u{85}' | '\u{2028}' | '\u{2029}'
 }
 

@@ -2,14 +2,14 @@
 import csv
 import unicode
 import ./carcasses { Carcass, Measure }
-import ./files { FileError }
+import ./files { FileError, is_line_break }
 import ./plans { Plan }
 import ./weights { Weight, read_weight }
 
 internal fn read_weights(take plan: Plan, text: Str) -> Carcass fails FileError {
   var carcass = Carcass.new(plan)
   var sheet = open_sheet(text, labels: ["cut"])
-  while next_row(edit sheet) { record_row(edit carcass, sheet) }
+  while next_weights_row(edit sheet) { record_row(edit carcass, sheet) }
   carcass
 }
 
@@ -45,6 +45,33 @@ internal fn open_csv(text: Str) -> csv.Reader fails FileError {
 internal fn next_row(edit sheet: csv.Reader) -> Bool fails FileError {
   sheet.next() catch e { fail csv_error(e) }
 }
+
+// CSV takes two ditto marks for the quotes around one cell, which swallows the readings between.
+internal fn next_weights_row(edit sheet: csv.Reader) -> Bool fails FileError {
+  if not next_row(edit sheet) { return false }
+
+  line = sheet.line
+  if sheet.get("carcass") is some(tag) and has_line_break(tag) {
+    fail FileError {
+      line,
+      message: "the carcass cell runs over more than one line: write each row's tag on one line, "
+        + "and not as a ditto mark",
+    }
+  }
+
+  // Swallowed cells bring their commas along, but a cut is only looked up if its row has a reading.
+  may_hide_cells = sheet.get("cut") is some(cut) and cut.has(',') and not has_reading(sheet)
+  if may_hide_cells and sheet.row.any(cell => has_line_break(cell)) {
+    fail FileError {
+      line,
+      message: "the row runs over more than one line: write each cell out, with no ditto marks",
+    }
+  }
+
+  true
+}
+
+fn has_line_break(cell: Str) -> Bool { cell.chars.any(is_line_break) }
 
 fn csv_error(e: csv.ParseError) -> FileError {
   FileError { line: e.line, message: "{e.kind.message()}" }

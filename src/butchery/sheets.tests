@@ -35,6 +35,12 @@ test "no reading is dropped or guessed at" {
   expect read_sheet("cut,weight\nLeg,1,5") fails FileError { line: 2, .. }
 }
 
+test "a cut's cell may have a line break, unless it could hold a reading that would be lost" {
+  expect read_sheet("cut,weight\n\"Leg\n\",1\n\"Loin\n\",").recorded("Leg", :weight) == 1
+  text = each("cut,weight\n\",1\n\",", "weight,cut\n,\"\n1,\"", "cut,weight\n\",1\n\",2")
+  expect read_sheet(text) fails FileError { line: 2, .. }
+}
+
 test "a bad header is reported on its own line, after any blank ones" {
   header = each("Side,20", "cut,weight,moisure", "cut,weight,weight", "cut,weight,Weight")
   blanks = each(0..3)
