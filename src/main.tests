@@ -1032,3 +1032,23 @@ test "ditto marks for a cut are refused, and don't lose a trim" with scenarios {
     )
   })
 }
+
+test "a second price list is refused, and doesn't replace the first" with scenarios {
+  with_examples(() => {
+    write_file("specials.csv", "cut,price\nLeg,4\n")
+    rows: List<Str> = ["Side,20,,", "Loin,10,,", "Roast,9,,", "Fillet,1,,", "Leg,10,,"]
+    main_list = "cut,price\nRoast,10\nLeg,5\n"
+    expect priced_side("Roast\nFillet\nLeg\n", rows, main_list, " --prices specials.csv")
+      == bad_input("--prices was given twice (see --help)")
+  })
+}
+
+test "a second tolerance is refused, however each is written" with scenarios {
+  with_examples(() => {
+    spellings: List<Str> = ["-t ", "-t", "--tolerance ", "--tolerance="]
+    (first, second) = ("{each(spellings)}0", "{each(spellings)}{each("0", "5")}")
+    result =
+      run_command("{each("report", "batch")} pork.cuts {first} steaks.plan side-17.csv {second}")
+    expect result == bad_input("--tolerance was given twice (see --help)")
+  })
+}
