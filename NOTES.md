@@ -2,6 +2,7 @@
 
 ## Open questions about the spec
 - **Should a step of one space be refused?** The first cut sets the step. So if it slips from two spaces to one, in a file whose cuts are all at one level, the others are read as cut from it: `Roast: eye` at one space and `Steaks: eye` at two hides their clash. That's letter for letter a good file with a step of one space, which the ticket on slips allows, so it's accepted, and rule 18 doesn't cover it. Only refusing that step would catch it.
+- **Should `# 109 Rib: eye` be refused in a cuts file too?** It could be the cut `#109 Rib` with a stray space, or the cut `109 Rib` commented out. The ticket refuses that slip only in a plan, and allows a parent that's commented out, so it's a comment, and rules 12 and 18 don't cover it. A plan's line `#109 Rib` is then refused as an unknown cut, but any cuts below it go to another parent.
 - **Should a price count for a cut that the plan breaks down?** The ticket on prices adds up "every cut in the plan that has a price". But one list serves every plan, so it may price both the Loin and the Roast that's cut from it, and adding both would put the same meat in the totals twice. Rule 5 forbids that, and was kept. So only finished cuts count, in `Priced cuts` and in `Value`, and a broken-down cut's price is passed over, whether or not that cut was weighed. Its cuts don't inherit the price.
 
 ## Rules that must always hold
@@ -16,7 +17,7 @@
 9. A plan has the carcass, the cuts that I chose, the cuts that those come from, and no others.
 10. Leaving any weight blank never gets me "All the weight is accounted for". A carcass is balanced only once every cut in its plan is weighed, at any depth, and each one that isn't is listed as still to weigh.
 11. Every gap that's flagged is spelled out, and the closing line and the exit code agree.
-12. No reading in my weights file is silently dropped.
+12. No reading, numbered cut or option that I wrote is silently dropped.
 13. A carcass has the same verdict in a batch as alone, so one's excess never hides another's loss.
 14. A pooled yield uses only carcasses that have both weights, and lies between their lowest and highest yields.
 15. In a batch, each reading counts for its own carcass, once.

@@ -36,7 +36,7 @@ Still to weigh: "Leg"
 Some weight is unexplained, at a tolerance of 0.50%.
 ```
 
-`--tolerance` is a weight (`0.05`) or a share of each parent (`0.5%`), and is 0 unless you give it.
+`--tolerance` is a weight (`0.05`) or a share of each parent (`0.5%`), and is 0 unless you give it. An option that's given twice is refused, in either spelling, even with the same value.
 
 | Exit code | Meaning |
 |-|-|

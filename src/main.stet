@@ -117,7 +117,7 @@ fn run(command: Command) -> u8 {
 }
 
 fn main() -> u8 {
-  options = cli.read<Options>("cutyield") catch e { return cli.report(e) }
+  options = cli.read<Options>("cutyield", reject_repeats: true) catch e { return cli.report(e) }
   run(options.command) catch failure {
     match failure {
       :bad_input(message) => io.report(exit_bad_input, "cutyield: {system.unquoted_line(message)}")
