@@ -3,7 +3,6 @@
 ## Open questions about the spec
 - **Should a step of one space be refused?** The first cut sets the step. So if it slips from two spaces to one, in a file whose cuts are all at one level, the others are read as cut from it: `Roast: eye` at one space and `Steaks: eye` at two hides their clash. That's letter for letter a good file with a step of one space, which the ticket on slips allows, so it's accepted, and rule 18 doesn't cover it. Only refusing that step would catch it.
 - **Should `# 109 Rib: eye` be refused in a cuts file too?** It could be the cut `#109 Rib` with a stray space, or the cut `109 Rib` commented out. The ticket refuses that slip only in a plan, and allows a parent that's commented out, so it's a comment, and rules 12 and 18 don't cover it. A plan's line `#109 Rib` is then refused as an unknown cut, but any cuts below it go to another parent.
-- **Should a price count for a cut that the plan breaks down?** The ticket on prices adds up "every cut in the plan that has a price". But one list serves every plan, so it may price both the Loin and the Roast that's cut from it, and adding both would put the same meat in the totals twice. Rule 5 forbids that, and was kept. So only finished cuts count, in `Priced cuts` and in `Value`, and a broken-down cut's price is passed over, whether or not that cut was weighed. Its cuts don't inherit the price.
 
 ## Rules that must always hold
 1. No plan has two cuts that claim the same meat, however far apart they sit in the tree, unless one is cut from the other.
@@ -52,6 +51,7 @@
 - A reading whose tag is blank is refused by its line, even if the file has no tag at all. A row with neither a tag nor a reading is passed over.
 - A whole that weighs 0 gives no yield, so that carcass is left out of that pooled yield. Its cut still counts in `Weighed` and `Mean`.
 - A batch with no carcass, which only the library can make, is balanced and has no yields.
+- A broken-down cut's price is passed over whether or not that cut was weighed, and its cuts don't inherit the price.
 - A row of a price list whose price is blank is passed over, even if its cut is unknown or is priced on another row.
 - A price list is checked whole, whatever the plan. So a bad or repeated price is refused even for a cut outside the plan, and even if both prices are the same. Through the library, a new price replaces the old.
 - A price list with only its header is accepted. If no finished cut has a price, the value is 0.00.
