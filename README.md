@@ -66,7 +66,7 @@ carcass Pork side
 - A cut with no colon, like this Loin, is a *section*. Broken down, it claims only what its chosen cuts do. Left whole, it claims all the meat below it. Use sections for primals whose boundary depends on the plan.
 - A line that starts with `#` is a comment, here and in a plan, unless a digit comes next. `#109 Rib roast` is a cut's name.
 
-The first cut's indent, of spaces or tabs, sets the *step* for the whole file. Every other cut is indented by exactly one step more than its parent, or it's refused by its line. A comment may have any indent. So at a step of two or more spaces, one space too many or too few never changes what's cut from what.
+The first cut's indent, of spaces or tabs, sets the *step* for the whole file. Every other cut is indented by exactly one step more than its parent, or it's refused by its line. A comment may have any indent. So at a step of two or more spaces, one space too many or too few before a cut never changes what's cut from what.
 
 That has a limit. A slip of a whole step, or a parent that's commented out, still puts a cut below another parent, and can hide a clash. `# 109 Rib`, with a space, is a comment in this file. And if the first cut slips from two spaces to one, the step becomes one space, so a file whose cuts were all at one level can have the others read as cut from the first. A step of four spaces avoids that.
 
@@ -275,8 +275,8 @@ These are proved for every call that returns. They're about the cuts, readings a
 **Only tested**
 - **Finding the meat that a name means,** such as `loin eye` or `loin eye/center`, and naming a portion in a clash or in the unused meat. The proofs about clashes rely on this. All that's proved is that a muscle's name finds its portions just after that muscle is added.
 - **Building a tree:** that adding a muscle leaves the earlier cuts as they were, that every good muscle and cut is accepted, and that bad names are refused.
-- **Reading a cuts file, a plan and the options.** That includes which cut is below which, which lines are comments, and that a misspelled cut in a plan is refused.
-- **Reading weights and prices:** that every row and cell is read, that each number is read as written, and that each row of a batch goes to the carcass with its tag. It's also only tested that a blank weight stays unweighed, and that no cut gets a reading or a price that the file doesn't give it.
+- **Reading a cuts file, a plan and the options.** That includes which cut is below which, which lines are comments, and that a stray indent, a misspelled cut in a plan and a repeated option are refused.
+- **Reading weights and prices:** that every row and cell is read, that ditto marks lose no reading, that each number is read as written, and that each row of a batch goes to the carcass with its tag. It's also only tested that a blank weight stays unweighed, and that no cut gets a reading or a price that the file doesn't give it.
 - **Accepting good input:** that no good file is refused, nor any good reading in a batch.
 - **Printing:** that the command prints the library's figures and the text for below the tables, with each gap under its own carcass. That includes the value, the wording of the `UNEXPLAINED` lines, and their split into cuts, trim and moisture. It's also only tested that prices leave the rest of the printed report as it was.
 - **The other exit codes,** including those of `check`.
