@@ -45,9 +45,9 @@
 - A weights file can't give a cut's weight, trim or moisture twice, even with the same value, or have an unknown column. In a batch, that goes for each carcass across all the files, and only there is `carcass` a known column. Through the library, a new reading replaces the old.
 - A yield's tie is rounded up. It can be over 100%, and there's none of a whole that weighs 0.
 - A tag follows the rules for names, and shows as first written, without a cell's outer spaces.
+- A file's name that's used as a tag follows them too. So `A.csv` and `a.csv` are one carcass, as are that file and any rows tagged `a.csv`, and a name with a control character is refused.
 - A `carcass` cell can't have any of Unicode's line breaks, even at its start or end, or in a row with no reading.
 - Ditto marks in the `cut` column could lose a reading too. So in `report` and `batch`, a row with no reading is refused if it runs over more than one line and its `cut` cell has a comma.
-- A file's name that's used as a tag follows them too. So `A.csv` and `a.csv` are one carcass, as are that file and any rows tagged `a.csv`, and a name with a control character is refused.
 - A reading whose tag is blank is refused by its line, even if the file has no tag at all. A row with neither a tag nor a reading is passed over.
 - A whole that weighs 0 gives no yield, so that carcass is left out of that pooled yield. Its cut still counts in `Weighed` and `Mean`.
 - A batch with no carcass, which only the library can make, is balanced and has no yields.
