@@ -1052,3 +1052,132 @@ test "a second tolerance is refused, however each is written" with scenarios {
     expect result == bad_input("--tolerance was given twice (see --help)")
   })
 }
+
+const tabbed_cuts = "muscle eye: rib end, center\nmuscle fillet: head, tail\nmuscle rump\n\n"
+  + "carcass Side\n\tLoin\n\t\tRack: eye/rib end\n\t\tFillet: fillet\n"
+  + "\tLeg\n\t\tChump: rump, fillet/head\n\t\t\tRump steaks: rump\n"
+
+test "a cut that's only made on the way to another is named in its clash" with scenarios {
+  with_examples(() => {
+    clash = `"Fillet" and "Chump" both claim fillet/head`
+    expect check_files(tabbed_cuts, "Fillet\nRump steaks\n")
+      == CommandResult { exit_code: 1, stderr: "cutyield: the plan is refused:\n  {clash}\n" }
+  })
+}
+
+test "meat is unused if only a broken-down cut claims it" with scenarios {
+  with_examples(() => {
+    unused = "No finished cut uses: eye/center, fillet/head, fillet/tail\n"
+    expect check_files(tabbed_cuts, "Rack\nRump steaks\nrack\n")
+      == CommandResult { stdout: "No two cuts claim the same meat.\n{unused}" }
+  })
+}
+
+test "a cut can't use meat that its parent doesn't have" with scenarios {
+  with_examples(() => {
+    cuts = "muscle eye\nmuscle ham\ncarcass Side\n  Leg: ham\n    Steaks: eye\n"
+    expect check_files(cuts, "Leg\n")
+      == bad_input(`side.cuts: line 5: "Steaks" uses eye, which isn't in "Leg"`)
+  })
+}
+
+const gaps_at_the_edge = """
+  Cut         Weight  Of parent  Of carcass   Trim  Moisture    Gap
+  Side        20.000          -     100.00%  0.500     0.300  0.200  balanced
+    Loin       8.000     40.00%      40.00%  1.000     0.000  0.081  unexplained
+      Roast    5.919     73.99%      29.60%
+      Fillet   1.000     12.50%       5.00%
+    Leg       11.000     55.00%      55.00%
+
+  Finished cuts          17.919
+  Trim                    1.500
+  Moisture loss           0.300
+  Gaps within tolerance   0.200
+  Unexplained loss        0.081
+
+  UNEXPLAINED: 0.081 is missing from "Loin", which weighed 8.000.
+    It gave 6.919 of cuts, 1.000 of trim and 0.000 of moisture loss.
+  Some weight is unexplained, at a tolerance of 1.00%.
+
+  """
+
+test "a percentage is of each parent, and covers a gap that equals it" with scenarios {
+  with_examples(() => {
+    write_file("side.cuts", batch_cuts)
+    write_file("side.plan", "Roast\nFillet\nLeg\n")
+    rows = "Side,20,0.5,0.3\nLoin,8,1,\nRoast,5.919,,\nFillet,1,,\nLeg,11,,\n"
+    write_file("side.csv", "cut,weight,trim,moisture\n{rows}")
+    expect run_command("report side.cuts side.plan side.csv -t 1%")
+      == CommandResult { exit_code: 1, stdout: gaps_at_the_edge }
+  })
+}
+
+test "a finished cut may have a trim or moisture of 0, but no more" with scenarios {
+  with_examples(() => {
+    write_file("side.cuts", batch_cuts)
+    write_file("side.plan", "Roast\nFillet\nLeg\n")
+    write_file("side.csv", "cut,weight,trim,moisture\nSide,20,0.5,0.5\nRoast,6,0,0\nLeg,11,,0.2\n")
+    expect run_command("report side.cuts side.plan side.csv") == bad_input(
+      `side.csv: line 4: "Leg" isn't broken down in this plan, so it has no moisture of its own`
+    )
+  })
+}
+
+const unpriced_roast = """
+  Cut         Weight  Of parent  Of carcass   Trim  Moisture    Gap
+  Side        20.000          -     100.00%  0.500     0.500  0.000  balanced
+    Loin       8.000     40.00%      40.00%  1.000     0.000  0.000  balanced
+      Roast    6.000     75.00%      30.00%
+      Fillet   1.000     12.50%       5.00%
+    Leg       11.000     55.00%      55.00%
+
+  Priced cuts    12.000
+  Unpriced cuts   6.000
+  Trim            1.500
+  Moisture loss   0.500
+
+  Value: 77.00
+  No price: "Roast"
+
+  All the weight is accounted for, at a tolerance of 0.000.
+
+  """
+
+test "a cut doesn't inherit its parent's price" with scenarios {
+  with_examples(() => {
+    expect priced_roast("cut,price\nLoin,10\nFillet,22\nLeg,5\n")
+      == CommandResult { stdout: unpriced_roast }
+  })
+}
+
+const one_weightless = """
+  Carcass  Weight  Cut yield
+  Z         0.000          -  balanced
+  A        20.000    100.00%  balanced
+
+  Cut                Weighed    Mean  Of parent  Of carcass       Lowest      Highest
+  Side                     2  10.000          -     100.00%            -            -
+    Loin                   2   4.000     40.00%      40.00%   40.00% (A)   40.00% (A)
+    Leg                    2   6.000     60.00%      60.00%   60.00% (A)   60.00% (A)
+  All finished cuts        2  10.000          -     100.00%  100.00% (A)  100.00% (A)
+
+  Finished cuts  20.000
+  Trim            0.000
+  Moisture loss   0.000
+
+  All the weight is accounted for, at a tolerance of 0.000.
+
+  """
+
+test "a side that weighs 0 counts in the means, but not in the yields" with scenarios {
+  with_examples(() => {
+    write_file("side.cuts", batch_cuts)
+    write_file("side.plan", "Loin\nLeg\n")
+    write_file(
+      "week.csv",
+      "carcass,cut,weight\nZ,Side,0\nZ,Loin,0\nZ,Leg,0\nA,Side,20\nA,Loin,8\nA,Leg,12\n",
+    )
+    expect run_command("batch side.cuts side.plan week.csv")
+      == CommandResult { stdout: one_weightless }
+  })
+}

@@ -181,3 +181,17 @@ test "a quoted tag on one line is read as it's written" {
   expect batch.tags() == [`A, "1"`, "B"]
   expect batch.recorded(`A, "1"`, "Side", :weight) == 20
 }
+
+test "a row with several faults is refused for its ditto marks, then its tag, then cell by cell" {
+  (row, reason): (Str, Str) = each(
+    ("\"A\n\",\"a,\nb\",,", "the carcass cell runs over"),
+    ("A\t1,\"a,\nb\",,", "the row runs over"),
+    (",\"a,\nb\",,", "the row runs over"),
+    ("A\t1,Wing,x,", "the tag"),
+    ("A,Wing,x,", `"x" isn't a number`),
+    ("A,Wing,1,x", "there is no cut"),
+    ("A,Side,1,x", `the weight of "Side" is given twice`),
+  )
+  message = problem(["carcass,cut,weight,trim\nA,Side,20,\n{row}"]) else "it was accepted"
+  expect message.starts_with("1.csv: line 3: {reason}")
+}
