@@ -1,11 +1,10 @@
 // Reads a batch's weights from any number of CSV files.
-import csv
-import unicode
 import ./batches { Batch, TagError }
 import ./carcasses { Measure }
 import ./files { FileError }
 import ./plans { Plan }
-import ./sheets { has_reading, next_weights_row, open_sheet }
+import ./sheets { Sheet }
+import ./weight_sheets { check_header, check_no_hidden_cells, has_reading }
 
 pub data WeightsFile { name: Text, text: Text }
 
@@ -34,10 +33,14 @@ internal fn read_batch(take plan: Plan, weights: [WeightsFile]) -> Batch fails B
 }
 
 fn record_file(edit batch: Batch, file: WeightsFile) {
-  var sheet = open_sheet(file.text, labels: ["carcass", "cut"])
-  if sheet.names.has("carcass") {
+  var sheet = Sheet.new(file.text)
+  check_header(sheet, labels: ["carcass", "cut"])
+
+  if sheet.columns().has("carcass") {
     var names_a_carcass = false
-    while next_weights_row(edit sheet) {
+    while sheet.next_row() {
+      check_tag_is_on_one_line(sheet)
+      check_no_hidden_cells(sheet)
       tag = tag_of(sheet) else continue
       batch.record_row(tag, sheet)
       names_a_carcass = true
@@ -46,24 +49,34 @@ fn record_file(edit batch: Batch, file: WeightsFile) {
     if not names_a_carcass { fail BatchFileError.no_carcass(file.name) }
   } else {
     batch.add(file.name) catch _ { fail BatchFileError.bad_name(file.name) }
-    while next_weights_row(edit sheet) { batch.record_row(file.name, sheet) }
+    while sheet.next_row() {
+      check_no_hidden_cells(sheet)
+      batch.record_row(file.name, sheet)
+    }
+  }
+}
+
+// CSV takes two ditto marks for the quotes around one tag, which swallows the readings between.
+fn check_tag_is_on_one_line(sheet: Sheet) fails FileError {
+  if sheet.cell_has_line_break("carcass") {
+    fail sheet.error(
+      "the carcass cell runs over more than one line: write each row's tag on one line, "
+        + "and not as a ditto mark"
+    )
   }
 }
 
 // Returns none for a row that has neither a tag nor a reading.
-fn tag_of(sheet: csv.Reader) -> Str? fails FileError {
+fn tag_of(sheet: Sheet) -> Str? fails FileError {
   // No row with a reading is passed over.
   claim if succeeds and result is none {
-    every measure: Measure { unicode.trim(sheet.get(measure.name) else "").is_empty() }
+    every measure: Measure { sheet.written(measure.name).is_empty() }
   }
 
-  tag = unicode.trim(sheet.get("carcass") else panic("the header was checked"))
+  tag = sheet.cell("carcass")
   if not tag.is_empty() { return tag }
 
   // A blank could mean the carcass above or a forgotten tag, and a wrong guess would move weight.
-  if has_reading(sheet) {
-    fail FileError { line: sheet.line, message: "a reading needs its carcass's tag" }
-  }
-
+  if has_reading(sheet) { fail sheet.error("a reading needs its carcass's tag") }
   none
 }

@@ -1,5 +1,5 @@
 import ./samples { pork }
-import ./sheets { read_weights }
+import ./weight_sheets { read_weights }
 import ./weights { Weight }
 
 fn plan() -> Plan { Plan.new(pork(), ["Roast", "Leg"]) }

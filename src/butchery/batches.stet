@@ -1,5 +1,4 @@
 // Carcasses that are all cut to one plan, each with a tag and its own readings.
-import csv
 import unicode
 import ./accounts { Column }
 import ./batch_reports { BatchReport, PooledRow, TaggedReport }
@@ -8,9 +7,10 @@ import ./files { FileError }
 import ./plans { Plan }
 import ./pools { Pool, Sample }
 import ./reports { Row }
-import ./sheets
+import ./sheets { Sheet }
 import ./totals { Totals }
 import ./trees { CutId, carcass_id, is_name }
+import ./weight_sheets
 import ./weights { Tolerance, Weight }
 
 data Member { tag: Text, carcass: Carcass }
@@ -224,12 +224,12 @@ fn finished_sample(one: TaggedReport) -> Sample? {
 }
 
 // Lists a carcass, and records the sheet's current row for it by the rules for a carcass alone.
-internal fn Batch.record_row(edit self, tag: Str, sheet: csv.Reader) fails FileError {
+internal fn Batch.record_row(edit self, tag: Str, sheet: Sheet) fails FileError {
   // The row counts for its own carcass, once.
   spec key = unicode.name_key(tag)
   claim if succeeds {
     @members.get(key) is some(member)
-      and sheets.is_row_added(
+      and weight_sheets.is_row_added(
         (old @members).get(key)?.carcass else @unweighed,
         member.carcass,
         sheet,
@@ -242,8 +242,8 @@ internal fn Batch.record_row(edit self, tag: Str, sheet: csv.Reader) fails FileE
       or @recorded(other, cut, measure) == (old self).recorded(other, cut, measure)
   }
 
-  @add(tag) catch e { fail FileError { line: sheet.line, message: "{e}" } }
-  sheets.record_row(edit @members[unicode.name_key(tag)].carcass, sheet)
+  @add(tag) catch e { fail sheet.error("{e}") }
+  weight_sheets.record_row(edit @members[unicode.name_key(tag)].carcass, sheet)
 }
 
 fn Batch.has(self, tag: Str) -> Bool { @members.has(unicode.name_key(tag)) }

@@ -13,10 +13,10 @@ import ./pools
 import ./price_sheets
 import ./prices
 import ./reports
-import ./sheets
 import ./totals
 import ./trees
 import ./valuations
+import ./weight_sheets
 import ./weights
 import ./yields
 
@@ -72,7 +72,7 @@ pub fn read_plan(take tree: Tree, text: Str) -> Plan fails PlanError { files.rea
 
 // Reads CSV that has the columns cut and weight, and perhaps trim and moisture.
 pub fn read_weights(take plan: Plan, text: Str) -> Carcass fails FileError {
-  sheets.read_weights(plan, text)
+  weight_sheets.read_weights(plan, text)
 }
 
 // Reads CSV that has just the columns cut and price. It may price any cut in the tree.
