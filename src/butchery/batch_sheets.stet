@@ -1,10 +1,10 @@
 // Reads a batch's weights from any number of CSV files.
-import ./batches { Batch, TagError }
+import ./batches { Batch, TagError, is_same_name }
 import ./carcasses { Measure }
 import ./files { FileError }
 import ./plans { Plan }
 import ./sheets { Sheet }
-import ./weight_sheets { check_header, check_no_hidden_cells, has_reading }
+import ./weight_sheets { check_header, check_no_hidden_cells, weighing_of }
 
 pub data WeightsFile { name: Text, text: Text }
 
@@ -42,7 +42,7 @@ fn record_file(edit batch: Batch, file: WeightsFile) {
       check_tag_is_on_one_line(sheet)
       check_no_hidden_cells(sheet)
       tag = tag_of(sheet) else continue
-      batch.record_row(tag, sheet)
+      record_row(edit batch, tag, sheet)
       names_a_carcass = true
     }
 
@@ -51,7 +51,7 @@ fn record_file(edit batch: Batch, file: WeightsFile) {
     batch.add(file.name) catch _ { fail BatchFileError.bad_name(file.name) }
     while sheet.next_row() {
       check_no_hidden_cells(sheet)
-      batch.record_row(file.name, sheet)
+      record_row(edit batch, file.name, sheet)
     }
   }
 }
@@ -77,6 +77,19 @@ fn tag_of(sheet: Sheet) -> Str? fails FileError {
   if not tag.is_empty() { return tag }
 
   // A blank could mean the carcass above or a forgotten tag, and a wrong guess would move weight.
-  if has_reading(sheet) { fail sheet.error("a reading needs its carcass's tag") }
+  if weighing_of(sheet).has_reading() { fail sheet.error("a reading needs its carcass's tag") }
   none
+}
+
+fn record_row(edit batch: Batch, tag: Str, sheet: Sheet) fails FileError {
+  // The row counts for its own carcass, once.
+  claim if succeeds { batch.has_gained(old batch, tag, weighing_of(sheet)) }
+
+  // It counts for no other.
+  claim every other: Text, cut: Text, measure: Measure {
+    is_same_name(other, tag)
+      or batch.recorded(other, cut, measure) == (old batch).recorded(other, cut, measure)
+  }
+
+  batch.add_weighing(tag, weighing_of(sheet)) catch e { fail sheet.error("{e}") }
 }

@@ -3,14 +3,12 @@ import unicode
 import ./accounts { Column }
 import ./batch_reports { BatchReport, PooledRow, TaggedReport }
 import ./carcasses { Carcass, Measure, RecordError }
-import ./files { FileError }
 import ./plans { Plan }
 import ./pools { Pool, Sample }
 import ./reports { Row }
-import ./sheets { Sheet }
 import ./totals { Totals }
 import ./trees { CutId, carcass_id, is_name }
-import ./weight_sheets
+import ./weighings { Weighing }
 import ./weights { Tolerance, Weight }
 
 data Member { tag: Text, carcass: Carcass }
@@ -77,6 +75,19 @@ pub fn Batch.record(edit self, tag: Str, cut: Str, measure: Measure, reading: We
     carcass.record(cut, measure, reading)
     @members[key] = Member { tag, carcass }
   }
+}
+
+// Lists a carcass, and adds a weighing to it by the rules for a carcass alone.
+internal fn Batch.add_weighing(edit self, tag: Str, weighing: Weighing) {
+  @add(tag)
+  weighing.add_to(edit @members[unicode.name_key(tag)].carcass)
+}
+
+// Whether the carcass with this tag is listed, and has gained the weighing since `before`.
+internal spec fn Batch.has_gained(self, before: Batch, tag: Str, weighing: Weighing) -> Bool {
+  key = unicode.name_key(tag)
+  @members.get(key) is some(member)
+    and weighing.is_added(before.members.get(key)?.carcass else before.unweighed, member.carcass)
 }
 
 pub fn Batch.recorded(self, tag: Str, cut: Str, measure: Measure) -> Weight? {
@@ -223,29 +234,6 @@ fn finished_sample(one: TaggedReport) -> Sample? {
   Sample { tag: one.tag, weight: try one.finished_weight(), parent: none, carcass: one.weight() }
 }
 
-// Lists a carcass, and records the sheet's current row for it by the rules for a carcass alone.
-internal fn Batch.record_row(edit self, tag: Str, sheet: Sheet) fails FileError {
-  // The row counts for its own carcass, once.
-  spec key = unicode.name_key(tag)
-  claim if succeeds {
-    @members.get(key) is some(member)
-      and weight_sheets.is_row_added(
-        (old @members).get(key)?.carcass else @unweighed,
-        member.carcass,
-        sheet,
-      )
-  }
-
-  // It counts for no other.
-  claim every other: Text, cut: Text, measure: Measure {
-    is_same_name(other, tag)
-      or @recorded(other, cut, measure) == (old self).recorded(other, cut, measure)
-  }
-
-  @add(tag) catch e { fail sheet.error("{e}") }
-  weight_sheets.record_row(edit @members[unicode.name_key(tag)].carcass, sheet)
-}
-
 fn Batch.has(self, tag: Str) -> Bool { @members.has(unicode.name_key(tag)) }
 
-spec fn is_same_name(a: Str, b: Str) -> Bool { unicode.name_key(a) == unicode.name_key(b) }
+internal spec fn is_same_name(a: Str, b: Str) -> Bool { unicode.name_key(a) == unicode.name_key(b) }

@@ -3,7 +3,7 @@ import ./files { FileError }
 import ./prices { PriceList }
 import ./sheets { Sheet }
 import ./trees { Tree }
-import ./weights { read_weight }
+import ./weights { read_number, read_weight }
 
 internal fn read_prices(take tree: Tree, text: Str) -> PriceList fails FileError {
   var sheet = Sheet.new(text)
@@ -33,7 +33,10 @@ fn add_price(edit list: PriceList, sheet: Sheet) fails FileError {
       and read_weight(written) == kept
   }
 
-  price = sheet.number("price") else return
+  cell = sheet.cell("price")
+  if cell.is_empty() { return }
+
+  price = read_number(cell) catch e { fail sheet.error("{e}") }
   cut = sheet.cell("cut")
   if list.price_of(cut) is not none { fail sheet.error("the price of \"{cut}\" is given twice") }
   list.set(cut, price) catch e { fail sheet.error("{e}") }

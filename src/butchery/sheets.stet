@@ -2,7 +2,6 @@
 import csv
 import unicode
 import ./files { FileError, is_line_break }
-import ./weights { Weight, read_weight }
 
 // Its cells and errors are the current row's. Before the first row, an error is the header's.
 internal type Sheet { reader: csv.Reader }
@@ -31,19 +30,9 @@ internal fn Sheet.cell(self, column: Str) -> Str {
   unicode.trim(@reader.get(column) else panic("the header was checked"))
 }
 
-// A column that the sheet leaves out is blank in every row.
-internal fn Sheet.is_blank(self, column: Str) -> Bool {
-  unicode.trim(@reader.get(column) else return true).is_empty()
-}
-
-// Reads a weight or a price. Returns none for a blank.
-internal fn Sheet.number(self, column: Str) -> Weight? fails FileError {
-  if @is_blank(column) { return none }
-
-  cell = @cell(column)
-  read_weight(cell) else fail @error(
-    "\"{cell}\" isn't a number from 0 to 100000000 with at most three decimal places"
-  )
+// The same, in a column that the sheet may leave out, which is then blank in every row.
+internal fn Sheet.optional_cell(self, column: Str) -> Str {
+  if @reader.get(column) is some(cell) { unicode.trim(cell) } else { "" }
 }
 
 // This counts a break at either end of the cell, which `cell` would drop.

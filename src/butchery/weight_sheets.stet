@@ -3,7 +3,7 @@ import ./carcasses { Carcass, Measure }
 import ./files { FileError }
 import ./plans { Plan }
 import ./sheets { Sheet }
-import ./weights { read_weight }
+import ./weighings { Weighing }
 
 internal fn read_weights(take plan: Plan, text: Str) -> Carcass fails FileError {
   var sheet = Sheet.new(text)
@@ -36,63 +36,29 @@ internal fn check_header(sheet: Sheet, labels: [Str]) fails FileError {
 // CSV takes two ditto marks for the quotes around one cut's name, which swallows the cells between,
 // commas and all. If that leaves the row no reading, its cut would never be looked up and refused.
 internal fn check_no_hidden_cells(sheet: Sheet) fails FileError {
-  if not has_reading(sheet) and sheet.cell("cut").has(',') and sheet.row_has_line_break() {
+  may_hide_cells = sheet.cell("cut").has(',') and not weighing_of(sheet).has_reading()
+  if may_hide_cells and sheet.row_has_line_break() {
     fail sheet.error(
       "the row runs over more than one line: write each cell out, with no ditto marks"
     )
   }
 }
 
-internal fn has_reading(sheet: Sheet) -> Bool {
-  Measure.all.any(measure => not sheet.is_blank(measure.name))
+internal fn weighing_of(sheet: Sheet) -> Weighing {
+  claim result.cut == sheet.written("cut")
+  claim every measure: Measure { result.written(measure) == sheet.written(measure.name) }
+
+  Weighing {
+    cut: sheet.cell("cut"),
+    weight: sheet.cell("weight"),
+    trim: sheet.optional_cell("trim"),
+    moisture: sheet.optional_cell("moisture"),
+  }
 }
 
-internal fn record_row(edit carcass: Carcass, sheet: Sheet) fails FileError {
+fn record_row(edit carcass: Carcass, sheet: Sheet) fails FileError {
   claim identical(carcass.plan, old carcass.plan)
-  claim if succeeds { is_row_added(old carcass, carcass, sheet) }
+  claim if succeeds { weighing_of(sheet).is_added(old carcass, carcass) }
 
-  for measure in Measure.all { record_cell(edit carcass, sheet, measure) }
-}
-
-// Whether every earlier reading is kept, and each cell that isn't blank is its cut's first reading.
-internal spec fn is_row_added(before: Carcass, after: Carcass, sheet: Sheet) -> Bool {
-  owner = sheet.written("cut")
-  (every name: Text, kind: Measure {
-    if before.recorded(name, kind) is some(earlier) { after.recorded(name, kind) == earlier }
-  })
-    and every measure: Measure {
-      written = sheet.written(measure.name)
-      written.is_empty()
-        or (before.recorded(owner, measure) is none
-          and after.recorded(owner, measure) is some(kept)
-          and read_weight(written) == kept)
-    }
-}
-
-fn record_cell(edit carcass: Carcass, sheet: Sheet, measure: Measure) fails FileError {
-  // No cell replaces or removes an earlier reading.
-  claim every name: Text, kind: Measure {
-    if (old carcass).recorded(name, kind) is some(earlier) {
-      carcass.recorded(name, kind) == earlier
-    }
-  }
-
-  // A cell that isn't blank is either refused, or recorded as its cut's first reading of that kind.
-  spec written = sheet.written(measure.name)
-  spec owner = sheet.written("cut")
-  claim if succeeds and not written.is_empty() {
-    (old carcass).recorded(owner, measure) is none
-      and carcass.recorded(owner, measure) is some(kept)
-      and read_weight(written) == kept
-  }
-
-  reading = sheet.number(measure.name) else return
-  cut = sheet.cell("cut")
-
-  // A second reading could be a correction or another piece, and a wrong guess would lose weight.
-  if carcass.recorded(cut, measure) is not none {
-    fail sheet.error("the {measure.name} of \"{cut}\" is given twice")
-  }
-
-  carcass.record(cut, measure, reading) catch e { fail sheet.error("{e}") }
+  weighing_of(sheet).add_to(edit carcass) catch e { fail sheet.error("{e}") }
 }

@@ -31,6 +31,19 @@ pub Tolerance is Shown, FromText {
 
 internal fn read_weight(text: Str) -> Weight? { Weight.of(try Amount.read(text)) }
 
+internal data NumberError { written: Text }
+
+pub NumberError is Shown {
+  fn text(self) -> Text {
+    "\"{@written}\" isn't a number from 0 to 100000000 with at most three decimal places"
+  }
+}
+
+// Reads a weight or a price.
+internal fn read_number(written: Str) -> Weight fails NumberError {
+  read_weight(written) else fail NumberError { written }
+}
+
 // The gap is in thousandths. Nothing here is rounded.
 internal spec fn Tolerance.covers(self, gap: Int, parent: Weight) -> Bool {
   match self {
