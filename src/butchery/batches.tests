@@ -1,4 +1,5 @@
 import ./samples { pork }
+import ./totals { Totals }
 import ./yields { Yield }
 
 fn new_batch() -> Batch { Batch.new(Plan.new(pork(), ["Roast", "Leg"])) }

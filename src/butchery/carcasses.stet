@@ -46,13 +46,7 @@ pub RecordError is Shown {
 pub fn Carcass.new(take plan: Plan) -> Carcass {
   claim identical(result.plan.value, old plan) and result.readings.is_empty()
 
-  var children = List.filled(plan.tree.cuts.size, List<CutId>())
-  for id, cut in plan.tree.cuts {
-    invariant every parent, listed in children { listed == plan.cuts_before(id, parent) }
-
-    if plan.made.has(id) and cut.parent is some(parent) { children[parent].push(id) }
-  }
-
+  children = plan.children()
   Carcass { plan: Frozen.of(plan), children: Frozen.of(children) }
 }
 

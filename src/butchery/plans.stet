@@ -10,6 +10,9 @@ pub type Plan { pub readonly tree: Tree, internal readonly made: Set<CutId> }
   // It starts from the carcass, and makes no cut without making its parent.
   claim is_rooted(@tree, @made)
 
+// The depth is 0 for the carcass, and 1 for a primal.
+internal data PlannedCut { id: CutId, depth: Size }
+
 // Two cuts, in the tree's order, and one muscle or portion that both claim.
 pub data Clash { first: Text, second: Text, meat: Text }
 
@@ -167,6 +170,53 @@ spec fn Plan.unused_before(self, end: PortionId) -> [Text] {
 
 internal spec fn Plan.is_finished(self, id: CutId) -> Bool {
   @made.has(id) and not is_broken_down(@tree, @made, id)
+}
+
+// Returns the planned children of each cut in the tree.
+internal fn Plan.children(self) -> List<List<CutId>> {
+  claim result.size == @tree.cuts.size
+  claim every id, listed in result { listed == @cuts_from(id) }
+
+  var children = List.filled(@tree.cuts.size, List<CutId>())
+  for id, cut in @tree.cuts {
+    invariant every parent, listed in children { listed == @cuts_before(id, parent) }
+
+    if @made.has(id) and cut.parent is some(parent) { children[parent].push(id) }
+  }
+
+  children
+}
+
+// Returns the planned cuts in a report's order, where each is followed by those that come from it.
+internal fn Plan.outline(self) -> List<PlannedCut> {
+  claim result.map(cut => cut.id) == @family(carcass_id)
+  claim every cut in result { cut.depth == @tree.depth(cut.id) }
+
+  var outline = List<PlannedCut>()
+  @add_family(edit outline, @children(), PlannedCut { id: carcass_id, depth: 0 })
+  outline
+}
+
+fn Plan.add_family(self, edit outline: List<PlannedCut>, children: [List<CutId>], top: PlannedCut) {
+  proved require every id, listed in children { listed == @cuts_from(id) }
+  proved require top.depth == @tree.depth(top.id)
+  proved require every cut in outline { cut.depth == @tree.depth(cut.id) }
+
+  spec before = (old outline).map(cut => cut.id)
+  claim outline.map(cut => cut.id) == before + @family(top.id)
+  claim every cut in outline { cut.depth == @tree.depth(cut.id) }
+
+  outline.push(top)
+  below = children[top.id]
+  for at, child in below {
+    invariant outline.map(cut => cut.id)
+      == before + [top.id] + below[..at].flat_map(done => @family(done))
+
+    prove is_child(@tree.cuts, child, top.id)
+    @add_family(edit outline, children, PlannedCut { id: child, depth: top.depth + 1 })
+  }
+
+  proof family_is_its_children(self, top.id)
 }
 
 // The planned cuts that are made straight from `parent`, in the tree's order.

@@ -47,3 +47,11 @@ test "meat that reaches no finished cut is listed" {
     == ["tenderloin/head", "tenderloin/tail"]
   expect Plan.new(pork(), []).unused_meat().is_empty()
 }
+
+test "an outline has each cut below its parent, whenever it was added to the tree" {
+  var tree = pork()
+  tree.add_cut("Cutlets", "Rack", ["eye/rib end"])
+  outline = Plan.new(tree, ["Ham", "Cutlets"]).outline()
+  expect outline.map(cut => "{cut.depth} {tree.cuts[cut.id].name}")
+    == ["0 Side", "1 Loin", "2 Rack", "3 Cutlets", "1 Leg", "2 Ham"]
+}

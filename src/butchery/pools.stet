@@ -42,13 +42,23 @@ internal fn Pool.of(samples: [Sample]) -> Pool {
   }
 
   (lowest, highest) = extremes(samples)
+  Pool { ..Pool.without_extremes(samples), lowest, highest }
+}
+
+internal fn Pool.without_extremes(samples: [Sample]) -> Pool {
+  claim result.has_sums_of(samples) and result.lowest is none and result.highest is none
+
+  // Whatever those rules say, a pooled yield lies between two carcasses' own.
+  claim if result.of_parent is some(share) { is_between(share, samples, :parent) }
+  claim if result.of_carcass is some(share) { is_between(share, samples, :carcass) }
+
   Pool {
     weighed: samples.size,
     mean: mean(samples),
     of_parent: pooled_yield(samples, :parent),
     of_carcass: pooled_yield(samples, :carcass),
-    lowest,
-    highest,
+    lowest: none,
+    highest: none,
   }
 }
 
