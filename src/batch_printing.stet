@@ -1,7 +1,7 @@
 // Words the report on a batch for a terminal.
-import butchery { BatchReport, Pool, TaggedReport, TaggedYield, Yield }
+import butchery { BatchReport, Pool, TaggedReport, TaggedYield }
 import unicode
-import ./printing { amount_text, closing_line, problems, totals_table }
+import ./printing { closing_line, cut_label, or_dash, problems, totals_table }
 
 pub fn batch_text(batch: BatchReport) -> Text {
   "{carcass_table(batch.carcasses)}\n{pooled_table(batch)}\n{totals_table(batch.totals)}\n"
@@ -12,7 +12,7 @@ fn carcass_table(carcasses: [TaggedReport]) -> Text {
   var lines: List<List<Text>> = [["Carcass", "Weight", "Cut yield"]]
   for one in carcasses {
     verdict = one.report.verdict()
-    lines.push([one.tag, amount_text(one.weight()), yield_text(one.cut_yield()), verdict.name])
+    lines.push([one.tag, or_dash(one.weight()), or_dash(one.cut_yield()), verdict.name])
   }
 
   unicode.format_table(lines, [:left, :right, :right])
@@ -23,7 +23,7 @@ fn pooled_table(batch: BatchReport) -> Text {
     ["Cut", "Weighed", "Mean", "Of parent", "Of carcass", "Lowest", "Highest"],
   ]
   for row in batch.rows {
-    lines.push(cells_of("  ".repeat(row.depth) + row.name, row.pool))
+    lines.push(cells_of(cut_label(row.name, row.depth), row.pool))
   }
 
   lines.push(cells_of("All finished cuts", batch.finished_cuts))
@@ -34,21 +34,15 @@ fn cells_of(label: Str, pool: Pool) -> List<Text> {
   [
     label,
     "{pool.weighed}",
-    amount_text(pool.mean),
-    yield_text(pool.of_parent),
-    yield_text(pool.of_carcass),
-    extreme_text(pool.lowest),
-    extreme_text(pool.highest),
+    or_dash(pool.mean),
+    or_dash(pool.of_parent),
+    or_dash(pool.of_carcass),
+    or_dash(pool.lowest.map(extreme_text)),
+    or_dash(pool.highest.map(extreme_text)),
   ]
 }
 
-fn yield_text(share: Yield?) -> Text {
-  if share is some(known) { "{known}" } else { "-" }
-}
-
-fn extreme_text(extreme: TaggedYield?) -> Text {
-  if extreme is some(known) { "{known.share} ({known.tag})" } else { "-" }
-}
+fn extreme_text(extreme: TaggedYield) -> Text { "{extreme.share} ({extreme.tag})" }
 
 fn findings(batch: BatchReport) -> Text {
   // Every gap that's flagged in any carcass is spelled out.

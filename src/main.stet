@@ -4,7 +4,8 @@ import cli
 import io
 import system
 import ./batch_printing
-import ./printing
+import ./check_printing
+import ./report_printing
 
 // Checks plans for butchering a carcass, and accounts for its weight.
 data Options { command: Command }
@@ -98,14 +99,15 @@ fn run(command: Command) -> u8 {
 
   match command {
     :check(cuts, plan) => {
-      Console.print(printing.accepted(load_plan(cuts, plan)))
+      Console.print(check_printing.check_text(load_plan(cuts, plan)))
       exit_ok
     }
     :report(cuts, plan_file, weights, options) => {
       plan = load_plan(cuts, plan_file)
       prices = options.prices.map(file => load_prices(plan, file))
       report = load_weights(plan, weights).report(options.tolerance)
-      Console.print(printing.report_text(report, prices.map(list => Valuation.new(report, list))))
+      valuation = prices.map(list => Valuation.new(report, list))
+      Console.print(report_printing.report_text(report, valuation))
       exit_code(report.verdict())
     }
     :batch(cuts, plan, weights, options) => {

@@ -1,5 +1,6 @@
 // What a carcass's finished cuts are worth.
 import ./carcasses { Carcass }
+import ./figures { with_two_places }
 import ./prices { PriceList }
 import ./reports { Report, Row }
 import ./weights { Amount, Tolerance }
@@ -8,7 +9,7 @@ import ./weights { Amount, Tolerance }
 pub data Money { hundredths: i128 } where hundredths >= 0
 
 pub Money is Shown {
-  fn text(self) -> Text { "{@hundredths / 100}.{Int(@hundredths % 100).zero_pad(2)}" }
+  fn text(self) -> Text { with_two_places(@hundredths) }
 }
 
 // Whether this is the nearest hundredth, with a tie going up.

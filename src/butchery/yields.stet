@@ -1,4 +1,5 @@
 // Yields of sums of weights, which a batch needs.
+import ./figures { with_two_places }
 import ./weights { Amount }
 
 // A percentage with two places. A Percent can be too small for it, as when thousands of the
@@ -6,7 +7,7 @@ import ./weights { Amount }
 pub data Yield { hundredths: i128 } where hundredths >= 0
 
 pub Yield is Shown {
-  fn text(self) -> Text { "{@hundredths / 100}.{Int(@hundredths % 100).zero_pad(2)}%" }
+  fn text(self) -> Text { "{with_two_places(@hundredths)}%" }
 }
 
 // Whether this is the nearest hundredth of a percent, with a tie going up.
