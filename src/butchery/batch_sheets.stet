@@ -1,7 +1,7 @@
 // Reads a batch's weights from any number of CSV files.
 import ./batches { Batch, TagError, is_same_name }
 import ./carcasses { Measure }
-import ./files { FileError }
+import ./file_lines { FileError }
 import ./plans { Plan }
 import ./sheets { Sheet }
 import ./weight_sheets { check_header, check_no_hidden_cells, weighing_of }

@@ -6,14 +6,16 @@ import ./batch_reports
 import ./batch_sheets
 import ./batches
 import ./carcasses
-import ./files
+import ./file_lines
 import ./pieces
+import ./plan_files
 import ./plans
 import ./pools
 import ./price_sheets
 import ./prices
 import ./reports
 import ./totals
+import ./tree_files
 import ./trees
 import ./valuations
 import ./weight_sheets
@@ -60,15 +62,17 @@ pub type Pool = pools.Pool
 pub type TaggedYield = pools.TaggedYield
 pub type Yield = yields.Yield
 
-pub type FileError = files.FileError
+pub type FileError = file_lines.FileError
 pub type WeightsFile = batch_sheets.WeightsFile
 pub type BatchFileError = batch_sheets.BatchFileError
 
 // Reads a cuts file, which lists the muscles, and then the carcass with its cuts indented below it.
-pub fn read_tree(text: Str) -> Tree fails FileError { files.read_tree(text) }
+pub fn read_tree(text: Str) -> Tree fails FileError { tree_files.read_tree(text) }
 
 // Reads a plan file, which names a cut on each line, and has to name at least one.
-pub fn read_plan(take tree: Tree, text: Str) -> Plan fails PlanError { files.read_plan(tree, text) }
+pub fn read_plan(take tree: Tree, text: Str) -> Plan fails PlanError {
+  plan_files.read_plan(tree, text)
+}
 
 // Reads CSV that has the columns cut and weight, and perhaps trim and moisture.
 pub fn read_weights(take plan: Plan, text: Str) -> Carcass fails FileError {

@@ -1,5 +1,5 @@
 // Reads a price list from CSV.
-import ./files { FileError }
+import ./file_lines { FileError }
 import ./prices { PriceList }
 import ./sheets { Sheet }
 import ./trees { Tree }

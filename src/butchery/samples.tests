@@ -43,3 +43,38 @@ pub fn side(weight: Weight?, take its_loin: Piece) -> Piece {
     children: [its_loin, Piece { name: "Leg", weight: 8 }],
   }
 }
+
+pub const pork_file = """
+  # The same tree as the sample's.
+  muscle eye: rib end, center
+  muscle tenderloin : head,tail
+  muscle rump
+  muscle ham
+
+  carcass Side
+    Loin
+      Roast: eye
+      Rack: eye/rib end
+      Steaks: eye/center
+      Tenderloin: tenderloin
+    Leg
+      Ham: ham
+  # A comment doesn't end the leg.
+      Chump: rump, tenderloin/head
+        Chump chops: rump, tenderloin/head
+        Rump steaks: rump
+  """
+
+// A butcher's name for a cut may have a catalog number at either end, or start like a keyword.
+pub fn numbered(style: u8, number: Int) -> Text {
+  names: List<Text> = [
+    "#{number}",
+    "#{number}A Rib",
+    "{number} Rib",
+    "Rib #{number}",
+    "Rib # {number}",
+    "muscle {number}",
+    "carcass {number}",
+  ]
+  names[Int(style) % names.size]
+}

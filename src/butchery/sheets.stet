@@ -1,7 +1,7 @@
 // Reads CSV with a header a row at a time, in the way that weights and prices share.
 import csv
 import unicode
-import ./files { FileError, is_line_break }
+import ./file_lines { FileError, is_line_break }
 
 // Its cells and errors are the current row's. Before the first row, an error is the header's.
 internal type Sheet { reader: csv.Reader }

@@ -1,6 +1,6 @@
 // Reads one carcass's weights from CSV. A batch's files share its rules for a header and a row.
 import ./carcasses { Carcass, Measure }
-import ./files { FileError }
+import ./file_lines { FileError }
 import ./plans { Plan }
 import ./sheets { Sheet }
 import ./weighings { Weighing }
