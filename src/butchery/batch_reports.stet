@@ -68,10 +68,14 @@ pub fn TaggedReport.cut_yield(self) -> Yield? {
   if whole == 0 { none } else { yield_of(part, whole) }
 }
 
-internal fn BatchReport.of(plan: Plan, members: [Member], tolerance: Tolerance) -> BatchReport {
+internal fn BatchReport.of(
+  plan: Plan,
+  members: Map<Text, Member>,
+  tolerance: Tolerance,
+) -> BatchReport {
   // Each carcass has the very report that it would get alone, and so the same verdict.
   claim result.tolerance == tolerance and result.carcasses.size == members.size
-  claim every at, member in members {
+  claim every at, member in members.values() {
     result.carcasses[at].tag == member.tag
       and result.carcasses[at].report == member.carcass.report(tolerance)
   }
@@ -83,7 +87,7 @@ internal fn BatchReport.of(plan: Plan, members: [Member], tolerance: Tolerance) 
 
   // Each planned cut is pooled over just the carcasses that have no unexplained weight.
   spec order = plan.family(carcass_id)
-  spec counted = members.filter(member => member.is_counted(tolerance))
+  spec counted = members.values().filter(member => member.is_counted(tolerance))
   claim result.rows.size == order.size
   claim every at, id in order { is_pooled_row(result.rows[at], plan.tree, id, counted) }
 
@@ -92,8 +96,8 @@ internal fn BatchReport.of(plan: Plan, members: [Member], tolerance: Tolerance) 
     and result.finished_cuts.has_extremes_of(finished)
 
   var carcasses = List<TaggedReport>(), pooled = List<Member>()
-  for at, member in members {
-    invariant identical(pooled, members[..at].filter(done => done.is_counted(tolerance)))
+  for at, member in members.values() {
+    invariant identical(pooled, members.values()[..at].filter(done => done.is_counted(tolerance)))
 
     one = TaggedReport { tag: member.tag, report: member.carcass.report(tolerance) }
     if one.is_pooled() { pooled.push(member) }

@@ -95,9 +95,9 @@ pub fn Batch.tags(self) -> List<Text> { @members.map((_, member) => member.tag) 
 // Reports on whatever has been recorded so far.
 pub fn Batch.report(self, tolerance: Tolerance) -> BatchReport {
   // So all that `BatchReport.of` claims holds of this batch's plan and all of its carcasses.
-  claim result == BatchReport.of(@unweighed.plan, @members.values(), tolerance)
+  claim result == BatchReport.of(@unweighed.plan, @members, tolerance)
 
-  BatchReport.of(@unweighed.plan, @members.values(), tolerance)
+  BatchReport.of(@unweighed.plan, @members, tolerance)
 }
 
 fn Batch.has(self, tag: Str) -> Bool { @members.has(unicode.name_key(tag)) }
