@@ -1,6 +1,6 @@
 // Tests `batch`.
 import server/scenarios { CommandResult, run_command, write_file }
-import ../main { with_empty_folder, with_examples }
+import ../main { example, with_empty_folder, with_examples }
 import ./helpers { bad_input, balanced_rows, roast_side, rows_with_roast }
 
 fn tagged(tag: Str, rows: [Text]) -> List<Text> { rows.map(row => "{tag},{row}") }
@@ -12,10 +12,10 @@ fn write_tagged(name: Str, rows: [Text]) {
 // Pooled yields.
 
 const week = """
-  Carcass      Weight  Cut yield
-  side-17.csv  42.000     84.17%  unexplained
-  18           40.000     86.25%  balanced
-  19           45.000          -  waiting
+  Carcass               Weight  Cut yield
+  examples/side-17.csv  42.000     84.17%  unexplained
+  18                    40.000     86.25%  balanced
+  19                    45.000          -  waiting
 
   Cut                   Weighed    Mean  Of parent  Of carcass       Lowest      Highest
   Pork side                   2  42.500          -     100.00%            -            -
@@ -37,7 +37,7 @@ const week = """
   Left for unweighed cuts    2.300
   Unexplained loss           0.650
 
-  Carcass "side-17.csv", left out of the yields:
+  Carcass "examples/side-17.csv", left out of the yields:
     UNEXPLAINED: 0.650 is missing from "Loin", which weighed 10.200.
       It gave 7.750 of cuts, 1.700 of trim and 0.100 of moisture loss.
     Still to weigh: "Leg"
@@ -49,7 +49,8 @@ const week = """
 
 test "batch prints what README.md shows" with scenarios {
   with_examples(() => {
-    expect run_command("batch pork.cuts steaks.plan side-17.csv week.csv --tolerance 0.5%")
+    write_file("examples/side-17.csv", example("side-17.csv"))
+    expect run_command("batch pork.cuts steaks.plan examples/side-17.csv week.csv --tolerance 0.5%")
       == CommandResult { exit_code: 1, stdout: week }
   })
 }
