@@ -3,7 +3,7 @@ import ./batches { Batch, TagError, is_same_name }
 import ./carcasses { Measure }
 import ./file_lines { FileError }
 import ./plans { Plan }
-import ./sheets { Sheet }
+import ./sheets { Sheet, has_line_break }
 import ./weight_sheets { check_header, check_no_hidden_cells, weighing_of }
 
 pub data WeightsFile { name: Text, text: Text }
@@ -58,7 +58,7 @@ fn record_file(edit batch: Batch, file: WeightsFile) {
 
 // CSV takes two ditto marks for the quotes around one tag, which swallows the readings between.
 fn check_tag_is_on_one_line(sheet: Sheet) fails FileError {
-  if sheet.cell_has_line_break("carcass") {
+  if has_line_break(sheet.raw_cell("carcass")) {
     fail sheet.error(
       "the carcass cell runs over more than one line: write each row's tag on one line, "
         + "and not as a ditto mark"

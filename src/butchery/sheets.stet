@@ -25,19 +25,16 @@ internal spec fn Sheet.written(self, column: Str) -> Str {
   unicode.trim(@reader.get(column) else "")
 }
 
-// Returns a cell without its outer spaces, in a column that the sheet has to have.
-internal fn Sheet.cell(self, column: Str) -> Str {
-  unicode.trim(@reader.get(column) else panic("the header was checked"))
+// Returns a cell with any outer spaces and line breaks, in a column that the sheet has to have.
+internal fn Sheet.raw_cell(self, column: Str) -> Str {
+  @reader.get(column) else panic("the header was checked")
 }
 
-// The same, in a column that the sheet may leave out, which is then blank in every row.
+internal fn Sheet.cell(self, column: Str) -> Str { unicode.trim(@raw_cell(column)) }
+
+// This is `cell` for a column that the sheet may leave out, which is then blank in every row.
 internal fn Sheet.optional_cell(self, column: Str) -> Str {
   if @reader.get(column) is some(cell) { unicode.trim(cell) } else { "" }
-}
-
-// This counts a break at either end of the cell, which `cell` would drop.
-internal fn Sheet.cell_has_line_break(self, column: Str) -> Bool {
-  @reader.get(column) is some(cell) and has_line_break(cell)
 }
 
 internal fn Sheet.row_has_line_break(self) -> Bool { @reader.row.any(cell => has_line_break(cell)) }
@@ -47,7 +44,7 @@ internal fn Sheet.error(self, take message: Text) -> FileError {
   FileError { line: @reader.line, message }
 }
 
-fn has_line_break(cell: Str) -> Bool { cell.chars.any(is_line_break) }
+internal fn has_line_break(cell: Str) -> Bool { cell.chars.any(is_line_break) }
 
 fn csv_error(e: csv.ParseError) -> FileError {
   FileError { line: e.line, message: "{e.kind.message()}" }

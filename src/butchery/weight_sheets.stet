@@ -36,7 +36,7 @@ internal fn check_header(sheet: Sheet, labels: [Str]) fails FileError {
 // CSV takes two ditto marks for the quotes around one cut's name, which swallows the cells between,
 // commas and all. If that leaves the row no reading, its cut would never be looked up and refused.
 internal fn check_no_hidden_cells(sheet: Sheet) fails FileError {
-  may_hide_cells = sheet.cell("cut").has(',') and not weighing_of(sheet).has_reading()
+  may_hide_cells = sheet.raw_cell("cut").has(',') and not weighing_of(sheet).has_reading()
   if may_hide_cells and sheet.row_has_line_break() {
     fail sheet.error(
       "the row runs over more than one line: write each cell out, with no ditto marks"
